@@ -1,0 +1,82 @@
+// A place on the sphere.
+
+import vectors { Vec3, vec3 }
+import ./angle { Angle }
+
+// A place on the unit sphere. The x axis points to latitude 0 and longitude 0, the y axis to
+// longitude 90° east, and the z axis to the north pole. It's within 1e-15 radians of what was
+// given.
+pub type Direction { north: Angle, east: Angle }
+
+pub Direction is Equal
+
+pub type DirectionError = not_finite | latitude_out_of_range | zero_vector
+
+pub DirectionError is Shown {
+  fn text(self) -> Text {
+    match self {
+      :not_finite => "a coordinate isn't a finite number"
+      :latitude_out_of_range => "a latitude has to be from -90 to 90 degrees"
+      :zero_vector => "the zero vector has no direction"
+    }
+  }
+}
+
+// North and east are positive. A longitude may be any number of turns.
+pub fn Direction.from_degrees(latitude: F64, longitude: F64) -> Direction fails DirectionError {
+  claim succeeds == (-90.0 <= latitude <= 90.0 and longitude.is_finite())
+
+  if not latitude.is_finite() or not longitude.is_finite() { fail :not_finite }
+  if latitude.abs() > 90.0 { fail :latitude_out_of_range }
+  from_angles(Angle.from_degrees(latitude), Angle.from_degrees(longitude))
+}
+
+// The vector may have any length but zero.
+pub fn Direction.from_vector(x: F64, y: F64, z: F64) -> Direction fails DirectionError {
+  claim succeeds
+    == (x.is_finite() and y.is_finite() and z.is_finite() and (x != 0.0 or y != 0.0 or z != 0.0))
+
+  if not x.is_finite() or not y.is_finite() or not z.is_finite() { fail :not_finite }
+  if x == 0.0 and y == 0.0 and z == 0.0 { fail :zero_vector }
+  toward(vec3(x, y, z))
+}
+
+// Returns the direction of a vector that's known to be finite and not zero.
+internal fn toward(vector: Vec3<F64>) -> Direction {
+  // Scaling first keeps the squares from overflowing or vanishing.
+  Vec3 { x, y, z } = vector / vector.max_abs_component()
+  from_angles(Angle.toward((x * x + y * y).sqrt(), z), Angle.toward(x, y))
+}
+
+// Each pole has one longitude, so that equal places compare equal.
+fn from_angles(north: Angle, east: Angle) -> Direction {
+  Direction { north, east: if north.is_vertical() { angle.zero } else { east } }
+}
+
+// Returns degrees north, from -90 to 90.
+pub fn Direction.latitude(self) -> F64 { @north.degrees() }
+
+// Returns degrees east, from -180 to 180. It's 0 at a pole.
+pub fn Direction.longitude(self) -> F64 { @east.degrees() }
+
+// Returns the unit vector.
+pub fn Direction.vector(self) -> Vec3<F64> {
+  north = @north.rounded()
+  east = @east.rounded()
+  vec3(north.x * east.x, north.x * east.y, north.y)
+}
+
+// Returns the great-circle distance in radians, from 0 to pi.
+pub fn Direction.distance_to(self, other: Direction) -> F64 {
+  angle_between(@vector(), other.vector())
+}
+
+// Unlike an arc cosine, this stays accurate near 0 and pi.
+internal fn angle_between(a: Vec3<F64>, b: Vec3<F64>) -> F64 { a.cross(b).length().atan2(a.dot(b)) }
+
+pub Direction is Shown {
+  fn text(self) -> Text {
+    // Adding zero turns -0 into 0.
+    "({@latitude().round_to(9) + 0.0}, {@longitude().round_to(9) + 0.0})"
+  }
+}
