@@ -71,4 +71,24 @@ pub fn Angle.rounded(self) -> Vec2<F64> {
   }
 }
 
+// The cosine is x / radius, and the sine is y / radius.
+pub data Fractions { x: i128, y: i128, radius: i128 }
+
+pub fn Angle.exact(self) -> Fractions {
+  claim result.radius > 0
+  claim result.x * result.x + result.y * result.y == result.radius * result.radius
+
+  rise = i128(@half_tangent)
+  run = i128(unit)
+  radius = run * run + rise * rise
+  cos = run * run - rise * rise
+  sin = 2 * run * rise
+  match @quarters {
+    0 => Fractions { x: cos, y: sin, radius }
+    1 => Fractions { x: -sin, y: cos, radius }
+    2 => Fractions { x: -cos, y: -sin, radius }
+    else => Fractions { x: sin, y: -cos, radius }
+  }
+}
+
 fn Angle.tangent(self) -> F64 { F64(@half_tangent) / F64(unit) }

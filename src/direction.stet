@@ -1,7 +1,13 @@
-// A place on the sphere.
+// A place on the sphere, kept as two angles whose sines and cosines are fractions.
+//
+// A rounded unit vector would lie a little off the sphere, and could hide a close neighbor inside
+// the convex hull. These places lie exactly on it. Those on one parallel or meridian, and the four
+// corners of a box of latitudes and longitudes, also lie exactly on one circle.
 
+import big { Integer }
 import vectors { Vec3, vec3 }
 import ./angle { Angle }
+import ./exact
 
 // A place on the unit sphere. The x axis points to latitude 0 and longitude 0, the y axis to
 // longitude 90° east, and the z axis to the north pole. It's within 1e-15 radians of what was
@@ -65,6 +71,23 @@ pub fn Direction.vector(self) -> Vec3<F64> {
   east = @east.rounded()
   vec3(north.x * east.x, north.x * east.y, north.y)
 }
+
+internal fn Direction.exact(self) -> exact.Place {
+  claim result.is_on_sphere()
+
+  north = @north.exact()
+  east = @east.exact()
+  exact.Place {
+    vector: exact.Vector {
+      x: product(north.x, east.x),
+      y: product(north.x, east.y),
+      z: product(north.y, east.radius),
+    },
+    length: product(north.radius, east.radius),
+  }
+}
+
+fn product(a: i128, b: i128) -> Integer { Integer.from_i128(a).mul(Integer.from_i128(b)) }
 
 // Returns the great-circle distance in radians, from 0 to pi.
 pub fn Direction.distance_to(self, other: Direction) -> F64 {
