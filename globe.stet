@@ -4,8 +4,55 @@
 
 pub module
 
+import ./src/coincidence
 import ./src/direction
+import ./src/hull { Hull }
+import ./src/point { Point }
 
 // A place on the sphere. Make one with Direction.from_degrees or Direction.from_vector.
 pub type Direction = direction.Direction
 pub type DirectionError = direction.DirectionError
+
+// Sites that are no more than this many radians apart share a cell.
+pub const coincidence_tolerance = coincidence.tolerance
+
+// A label can be any value of yours, and needn't be unique.
+pub data Site<Label: Owned + Copy> { label: Label, position: Direction }
+
+// The part of the sphere that's nearer to one position than to any other.
+pub data Cell<Label: Owned + Copy> {
+  // The position of its first site.
+  position: Direction,
+  // The labels of its sites, in the order they were given. There's more than one if they coincide.
+  labels: List<Label>,
+}
+
+// A sphere that's been divided into cells. A cell's number is its index in `cells`.
+pub type Regions<Label: Owned + Copy> {
+  // They're in the order of their first sites.
+  pub readonly cells: List<Cell<Label>>,
+  // The number of each site's cell. It differs from the site's own index once two sites coincide.
+  pub readonly cell_of_site: List<Size>,
+  hull: Hull,
+}
+
+pub data NoSites {}
+
+pub NoSites is Shown {
+  fn text(self) -> Text { "there are no sites to divide the sphere among" }
+}
+
+pub fn divide<Label: Owned + Copy>(sites: [Site<Label>]) -> Regions<Label> fails NoSites {
+  if sites.is_empty() { fail NoSites {} }
+
+  groups = coincidence.group(sites.map(site => site.position))
+  hull = Hull(groups.leaders.map(leader => Point(sites[leader].position)))
+  var cells =
+    groups.leaders.map(leader => Cell<Label> { position: sites[leader].position, labels: [] })
+  for index, site in sites { cells[groups.of_site[index]].labels.push(site.label) }
+  Regions { cells, cell_of_site: groups.of_site, hull }
+}
+
+// Returns the number of the cell that a place is in. A place on a border or a corner belongs to the
+// lowest-numbered cell that meets there.
+pub fn Regions.owner(self, place: Direction) -> Size { @hull.nearest(place) }

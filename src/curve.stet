@@ -37,6 +37,13 @@ pub fn Curve.insertion_order(self) -> List<Size> {
   rounds.reversed().join([])
 }
 
+// Returns the sites on either side of a place, along the curve.
+pub fn Curve.sites_around(self, vector: Vec3<F64>) -> (Size, Size) {
+  position = position_of(vector)
+  after = @stops.partition_point(stop => stop.position < position)
+  (@stops[max(after - 1, 0)].site, @stops[min(after, @stops.size - 1)].site)
+}
+
 // Coordinates are cut to 42 bits, which is about as fine as sites can be told apart.
 fn position_of(vector: Vec3<F64>) -> Position {
   (x, y, z) = (fixed_point(vector.x), fixed_point(vector.y), fixed_point(vector.z))

@@ -2,9 +2,9 @@
 
 import vectors { vec3 }
 import ./curve { Curve }
-import ./direction
+import ./direction { Direction }
 import ./mesh { Mesh }
-import ./point { Point }
+import ./point { Point, Target }
 
 // An edge of the hull, as seen from one of its ends. Its face lies between it and the next spoke.
 pub data Spoke { neighbor: Size, face: Size }
@@ -16,19 +16,21 @@ pub type Hull {
   pub readonly points: List<Point>,
   pub readonly spokes: List<List<Spoke>>,
   pub readonly faces: List<[Size; 3]>,
+  curve: Curve,
 }
 
 // The points must all differ.
 pub fn Hull.new(take points: List<Point>) -> Hull {
   require points.size > 0
 
-  var hull = Hull { spokes: List.filled(points.size, List<Spoke>()), faces: [], points }
+  curve = Curve.through(points)
+  var hull = Hull { spokes: List.filled(points.size, List<Spoke>()), faces: [], points, curve }
   if hull.points.size == 2 {
     for site in 0..2 {
       hull.spokes[site].push(Spoke { neighbor: 1 - site, face: 0 })
     }
   } else if hull.points.size > 2 {
-    hull.join(Curve.through(hull.points).insertion_order())
+    hull.join(hull.curve.insertion_order())
   }
 
   hull
@@ -91,4 +93,42 @@ fn point_off_circle(a: Point, b: Point, c: Point) -> Point {
   }
 
   panic("no circle passes through all four")
+}
+
+// Returns the site that's nearest to a place. Of several that are as near, it returns the first.
+pub fn Hull.nearest(self, place: Direction) -> Size {
+  target = Target(place)
+  (before, after) = @curve.sites_around(target.vector)
+  var site = if @side(target, before, after) == :outside { after } else { before }
+
+  // The hull is convex, so a site with no nearer neighbor is the nearest of all.
+  loop {
+    var best = site
+    for spoke in @spokes[site] {
+      if @side(target, best, spoke.neighbor) == :outside { best = spoke.neighbor }
+    }
+
+    if best == site { return @first_tied_with(site, target) }
+    site = best
+  }
+}
+
+// The sites that tie for nearest share a face or an edge of the hull, so spokes connect them all.
+fn Hull.first_tied_with(self, nearest: Size, target: Target) -> Size {
+  var first = nearest, tied = Set.of([nearest]), pending: List<Size> = [nearest]
+  while pending.pop() is some(site) {
+    for Spoke { neighbor, .. } in @spokes[site] {
+      if not tied.has(neighbor) and @side(target, site, neighbor) == :on {
+        first = min(first, neighbor)
+        tied.add(neighbor)
+        pending.push(neighbor)
+      }
+    }
+  }
+
+  first
+}
+
+fn Hull.side(self, target: Target, site: Size, rival: Size) -> point.Side {
+  target.side_of_border(@points[site], @points[rival])
 }

@@ -1,5 +1,4 @@
 import random
-import ./direction { Direction }
 
 fn at(latitude: F64, longitude: F64) -> Point { Point(Direction.from_degrees(latitude, longitude)) }
 
@@ -43,4 +42,24 @@ test "sites on one circle have a hull, with or without one more that's off it" {
 
   if each(false, true) { points.push(at(10.0, 10.0)) }
   expect_empty_circles(Hull(points))
+}
+
+// Only whole numbers can tell a tie from a near miss, so the search here uses nothing else.
+test "the walk finds the first of the nearest sites" (seed: u32) {
+  var rng = random.new(seed), grid = List<Point>()
+  for row in -2..=2 {
+    for column in 0..8 { grid.push(at(F64(row * 30), F64(column * 45))) }
+  }
+
+  hull = Hull(rng.sample(grid, 1 + rng.below(grid.size)))
+  places = hull.points.map(site => site.direction.exact())
+  for _ in 0..20 {
+    target = Direction.from_degrees(F64(rng.between(-6, 6) * 15), F64(rng.below(8) * 45))
+    var best = 0
+    for site, place in places {
+      if target.exact().vector.dot(places[best].chord_to(place)).sign() > 0 { best = site }
+    }
+
+    expect hull.nearest(target) == best
+  }
 }

@@ -1,0 +1,68 @@
+import globe { Direction, NoSites, Site }
+import random
+import ./layouts { Layout, among, at, divide_among, is_within }
+
+expect globe.divide(List<Site<Text>>()) fails NoSites {}
+
+test "coincident sites share a cell, and keep their labels" {
+  regions = globe.divide([
+    Site<Text> { label: "pole", position: at(90.0, 0.0) },
+    Site<Text> { label: "same pole", position: at(90.0, 77.0) },
+    Site<Text> { label: "Taveuni", position: at(-16.8, 180.0) },
+    Site<Text> { label: "pole", position: Direction.from_vector(0.0, 1e-13, 1.0) },
+    Site<Text> { label: "Taveuni again", position: at(-16.8, -180.0) },
+  ])
+
+  expect regions.cell_of_site == [0, 0, 1, 0, 1]
+  expect regions.cells.map(cell => cell.labels.join("+"))
+    == ["pole+same pole+pole", "Taveuni+Taveuni again"]
+}
+
+test "one site owns everything" {
+  expect divide_among([at(10.0, 20.0)]).owner(each(at(10.0, 20.0), at(-10.0, -160.0))) == 0
+}
+
+test "the nearest site may be over the pole or the date line" {
+  regions = divide_among([at(80.0, 0.0), at(88.0, 180.0), at(0.0, 170.0), at(0.0, -179.0)])
+  expect regions.owner(at(87.0, 0.0)) == 1
+  expect regions.owner(at(0.0, 179.0)) == 3
+}
+
+test "a border belongs to the site that was listed first, and nothing beyond it does" {
+  (north, south) = (at(25.0, 40.0), at(-25.0, 40.0))
+  longitude = each(40.0, 0.0, -140.0)
+  expect divide_among([north, south]).owner(at(0.0, longitude)) == 0
+  expect divide_among([south, north]).owner(at(0.0, longitude)) == 0
+  expect divide_among([north, south]).owner(at(-1e-15, longitude)) == 1
+}
+
+test "a corner belongs to the first of all the sites that meet there" (seed: u32) {
+  var rng = random.new(seed), ring = List.filled_by(12, index => at(50.0, F64(index * 30)))
+  rng.shuffle(edit ring)
+  expect divide_among([at(-20.0, 0.0)] + ring).owner(at(90.0, 0.0)) == 1
+  expect divide_among(ring).owner(at(-90.0, 0.0)) == 0
+}
+
+test "a place's owner is its nearest site" (layout: Layout, seed: u32) {
+  var rng = random.new(seed)
+  regions = layout.regions(edit rng)
+  for number, cell in regions.cells { expect regions.owner(cell.position) == number }
+  for _ in 0..30 {
+    place = among(regions, edit rng)
+    expect is_within(regions, regions.owner(place), place, 2e-15)
+  }
+}
+
+test "every site is in one cell, at the cell's position" (layout: Layout, seed: u32) {
+  var rng = random.new(seed)
+  positions = layout.positions(30, edit rng)
+  regions = divide_among(positions)
+  expect regions.cells.sum(cell => cell.labels.size) == 30
+  for site, number in regions.cell_of_site {
+    expect regions.cells[number].labels.has(site)
+    expect regions.cells[number].position.distance_to(positions[site]) <= 1e-12
+    for other in 0..site {
+      if positions[other] == positions[site] { expect regions.cell_of_site[other] == number }
+    }
+  }
+}
