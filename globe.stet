@@ -7,11 +7,15 @@ pub module
 import ./src/coincidence
 import ./src/direction
 import ./src/hull { Hull }
+import ./src/outline { Outlines }
 import ./src/point { Point }
 
 // A place on the sphere. Make one with Direction.from_degrees or Direction.from_vector.
 pub type Direction = direction.Direction
 pub type DirectionError = direction.DirectionError
+
+// A great-circle arc between two cells.
+pub type Border = outline.Border
 
 // Sites that are no more than this many radians apart share a cell.
 pub const coincidence_tolerance = coincidence.tolerance
@@ -25,6 +29,8 @@ pub data Cell<Label: Owned + Copy> {
   position: Direction,
   // The labels of its sites, in the order they were given. There's more than one if they coincide.
   labels: List<Label>,
+  // They run counterclockwise, as seen from outside. With fewer than three cells, there are none.
+  corners: List<Direction>,
 }
 
 // A sphere that's been divided into cells. A cell's number is its index in `cells`.
@@ -34,6 +40,7 @@ pub type Regions<Label: Owned + Copy> {
   // The number of each site's cell. It differs from the site's own index once two sites coincide.
   pub readonly cell_of_site: List<Size>,
   hull: Hull,
+  outlines: Outlines,
 }
 
 pub data NoSites {}
@@ -47,10 +54,29 @@ pub fn divide<Label: Owned + Copy>(sites: [Site<Label>]) -> Regions<Label> fails
 
   groups = coincidence.group(sites.map(site => site.position))
   hull = Hull(groups.leaders.map(leader => Point(sites[leader].position)))
-  var cells =
-    groups.leaders.map(leader => Cell<Label> { position: sites[leader].position, labels: [] })
+  outlines = Outlines(hull)
+  var cells = List<Cell<Label>>()
+  for number, leader in groups.leaders {
+    borders = outlines.borders(hull, number)
+    corners: List<Direction> = if borders.size < 2 {
+      []
+    } else {
+      borders.map(border => border.start)
+    }
+
+    cells.push(Cell { position: sites[leader].position, labels: [], corners })
+  }
+
   for index, site in sites { cells[groups.of_site[index]].labels.push(site.label) }
-  Regions { cells, cell_of_site: groups.of_site, hull }
+  Regions { cells, cell_of_site: groups.of_site, hull, outlines }
+}
+
+// Returns a cell's borders, counterclockwise. Each starts at the corner with the same index, and
+// ends at the next. A lone cell has none, and two cells have one each, which is a whole circle.
+pub fn Regions.borders(self, cell: Size) -> List<Border> {
+  require cell < @cells.size
+
+  @outlines.borders(@hull, cell)
 }
 
 // Returns the number of the cell that a place is in. A place on a border or a corner belongs to the

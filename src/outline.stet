@@ -1,0 +1,123 @@
+// The corners and borders of cells. Each face of the hull gives a corner, and each edge a border.
+
+import math { tau }
+import ./direction { Direction }
+import ./hull { Hull }
+import ./point
+
+// Lengths up to this many radians are put down to rounding. It's a few times a corner's error, and
+// a hundredth of the least distance between cells' positions, so no cell can vanish.
+pub const negligible_length = 1e-14
+
+// A great-circle arc between two cells. It runs counterclockwise around `axis`, as seen from
+// outside the sphere, and has its own cell on the left.
+pub data Border {
+  // The number of the cell on the other side.
+  neighbor: Size,
+  start: Direction,
+  end: Direction,
+  // The ends alone don't fix an arc that's half a circle or a whole one, but this does.
+  axis: Direction,
+  // It's at most pi, unless there are just two cells. Their border is a whole circle.
+  length: F64,
+}
+
+// Returns the place that's a fraction of the way along the border.
+pub fn Border.point_at(self, fraction: F64) -> Direction {
+  require 0.0 <= fraction <= 1.0
+
+  if fraction == 0.0 { return @start }
+  if fraction == 1.0 { return @end }
+  turn = fraction * @length
+  start = @start.vector()
+  direction.toward(start * turn.cos() + @axis.vector().cross(start) * turn.sin())
+}
+
+// The corner for each face of a hull. Faces that share a corner have equal values.
+pub type Outlines { corners: List<Direction> }
+
+pub fn Outlines.new(hull: Hull) -> Outlines {
+  var outlines = Outlines {
+    corners: hull.faces.map(([a, b, c]) => {
+      point.circle_center(hull.points[a], hull.points[b], hull.points[c])
+    }),
+  }
+
+  if not hull.faces.is_empty() { outlines.merge_close_corners(hull) }
+  outlines
+}
+
+// Where four or more cells meet, several faces give the same corner but for rounding. Each corner
+// takes over the ones that are joined to it and negligibly far away, so none moves more than once.
+fn Outlines.merge_close_corners(edit self, hull: Hull) {
+  var joined = Map<Size, List<Size>>()
+  for spokes in hull.spokes {
+    var before = spokes[spokes.size - 1].face
+    for spoke in spokes {
+      if @gap(before, spoke.face) <= 2.0 * negligible_length {
+        joined.get_or_insert(before, []).push(spoke.face)
+      }
+
+      before = spoke.face
+    }
+  }
+
+  var is_settled = List.filled(@corners.size, false), pending = List<Size>()
+  for first, _ in joined {
+    if is_settled[first] { continue }
+    is_settled[first] = true
+    pending.push(first)
+    while pending.pop() is some(face) {
+      others = joined.get(face) else continue
+      for other in others {
+        if not is_settled[other] and @gap(first, other) <= negligible_length {
+          is_settled[other] = true
+          @corners[other] = @corners[first]
+          pending.push(other)
+        }
+      }
+    }
+  }
+}
+
+fn Outlines.gap(self, face: Size, other: Size) -> F64 {
+  (@corners[face].vector() - @corners[other].vector()).length()
+}
+
+// Returns a cell's borders, counterclockwise. Each one ends where the next starts.
+pub fn Outlines.borders(self, hull: Hull, cell: Size) -> List<Border> {
+  if hull.points.size == 1 { return [] }
+  if hull.points.size == 2 { return [whole_circle(hull, cell)] }
+
+  spokes = hull.spokes[cell]
+  var borders = List<Border>(), start = @corners[spokes[spokes.size - 1].face]
+  for spoke in spokes {
+    end = @corners[spoke.face]
+    if start != end {
+      axis = axis_between(hull, cell, spoke.neighbor)
+      borders.push(Border {
+        neighbor: spoke.neighbor,
+        start,
+        end,
+        axis,
+        length: start.distance_to(end),
+      })
+    }
+
+    start = end
+  }
+
+  borders
+}
+
+fn whole_circle(hull: Hull, cell: Size) -> Border {
+  // Both cells start their border at the same place.
+  across = axis_between(hull, 0, 1).vector().unit_perpendicular() else panic("an axis has length 1")
+  start = direction.toward(across)
+  neighbor = 1 - cell
+  Border { neighbor, start, end: start, axis: axis_between(hull, cell, neighbor), length: tau }
+}
+
+fn axis_between(hull: Hull, cell: Size, neighbor: Size) -> Direction {
+  direction.toward(hull.points[neighbor].chord_to(hull.points[cell]))
+}

@@ -1,0 +1,86 @@
+import globe { Regions }
+import math { pi, tau }
+import random
+import vectors { vec3 }
+import ./layouts { Layout, at, divide_among, is_within, octahedron, on_circle, toward }
+
+fn expect_valid_borders(regions: Regions<Int>) {
+  for number, cell in regions.cells {
+    borders = regions.borders(number)
+    if regions.cells.size > 2 {
+      expect borders.size >= 2
+      expect cell.corners == borders.map(border => border.start)
+    }
+
+    for index, border in borders {
+      expect border.end == borders[(index + 1) % borders.size].start
+      expect border.length > 0.0
+      expect border.point_at(1.0 - 1e-16).distance_to(border.end) < 3e-14
+
+      // The neighbor has the same arc, the other way round.
+      [back] = regions.borders(border.neighbor).filter(other => other.neighbor == number)
+        else panic("two cells share one border")
+
+      expect back.start == border.end and back.end == border.start
+
+      // All along it, both cells' sites are as near as any.
+      for fraction in [0.0, 0.3, 0.5] {
+        place = border.point_at(fraction)
+        expect is_within(regions, number, place, 3e-14)
+        expect is_within(regions, border.neighbor, place, 3e-14)
+      }
+
+      expect border.axis.distance_to(cell.position) < pi / 2.0
+    }
+  }
+}
+
+test "a lone cell has no borders" {
+  regions = divide_among([at(5.0, 5.0), at(5.0, 5.0)])
+  expect regions.borders(0).is_empty() and regions.cells[0].corners.is_empty()
+}
+
+test "two cells are parted by a whole circle" {
+  latitude = each(90.0, 30.0, 1e-10)
+  regions = divide_among([at(latitude, 0.0), at(-latitude, 0.0)])
+  expect_valid_borders(regions)
+  [border] = regions.borders(0) else panic("there's one border")
+  expect border.length == tau and border.axis == at(90.0, 0.0)
+  expect regions.cells[0].corners.is_empty()
+}
+
+test "sites on one circle have cells like the segments of an orange" {
+  latitude = each(0.0, 60.0, -89.999)
+  count = each(3, 4, 36)
+  regions = divide_among(List.filled_by(count, index => at(latitude, F64(index * 10))))
+  expect_valid_borders(regions)
+  for number, cell in regions.cells {
+    [first, second] = cell.corners else panic("a segment has two corners")
+    expect first.latitude().abs().is_near(90.0, 1e-12)
+    expect second.latitude().is_near(-first.latitude(), 1e-12)
+    expect regions.borders(number).all(border => border.length.is_near(pi, 1e-14))
+  }
+}
+
+test "the six axes have a cube's faces as cells, running counterclockwise" {
+  regions = divide_among(octahedron())
+  expect_valid_borders(regions)
+  corners = regions.cells[0].corners
+  expect corners.size == 4
+  for index, corner in corners {
+    expect corner.latitude().is_near(35.264389682754654, 1e-13)
+    turn = corners[(index + 1) % 4].longitude() - corner.longitude()
+    expect turn.floor_mod(360.0).is_near(90.0, 1e-13)
+  }
+}
+
+test "corners that only rounding parts are one corner" {
+  center = toward(vec3(0.3, -0.5, 0.8))
+  regions = divide_among(List.filled_by(7, index => on_circle(center, 1.0, F64(index) * tau / 7.0)))
+  expect regions.cells.all(cell => cell.corners.size == 2)
+}
+
+test "borders are closed, shared, and where the nearest site changes" (layout: Layout, seed: u32) {
+  var rng = random.new(seed)
+  expect_valid_borders(layout.regions(edit rng))
+}
