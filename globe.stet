@@ -7,6 +7,7 @@ pub module
 import ./src/coincidence
 import ./src/direction
 import ./src/hull { Hull }
+import ./src/neighbors
 import ./src/outline { Outlines }
 import ./src/point { Point }
 
@@ -31,6 +32,9 @@ pub data Cell<Label: Owned + Copy> {
   labels: List<Label>,
   // They run counterclockwise, as seen from outside. With fewer than three cells, there are none.
   corners: List<Direction>,
+  // The numbers of the cells that share a border with it, and not just a corner, in ascending
+  // order.
+  neighbors: List<Size>,
 }
 
 // A sphere that's been divided into cells. A cell's number is its index in `cells`.
@@ -42,6 +46,12 @@ pub type Regions<Label: Owned + Copy> {
   hull: Hull,
   outlines: Outlines,
 }
+  // Neighbors are mutual, and no cell is its own.
+  claim every number, cell in @cells {
+    every other in cell.neighbors {
+      other != number and other < @cells.size and @cells[other].neighbors.has(number)
+    }
+  }
 
 pub data NoSites {}
 
@@ -50,24 +60,35 @@ pub NoSites is Shown {
 }
 
 pub fn divide<Label: Owned + Copy>(sites: [Site<Label>]) -> Regions<Label> fails NoSites {
+  claim fails == sites.is_empty()
+  claim if succeeds { result.cell_of_site.size == sites.size }
+
+  // Each site has a cell that's where the site is.
+  claim if succeeds {
+    every index, number in result.cell_of_site {
+      spec position = result.cells[number].position
+      identical(position, sites[index].position)
+        or position.distance_to(sites[index].position) <= 1e-12
+    }
+  }
+
   if sites.is_empty() { fail NoSites {} }
 
   groups = coincidence.group(sites.map(site => site.position))
   hull = Hull(groups.leaders.map(leader => Point(sites[leader].position)))
   outlines = Outlines(hull)
-  var cells = List<Cell<Label>>()
-  for number, leader in groups.leaders {
-    borders = outlines.borders(hull, number)
-    corners: List<Direction> = if borders.size < 2 {
-      []
-    } else {
-      borders.map(border => border.start)
-    }
+  adjacent = neighbors.from_borders(List.filled_by(groups.leaders.size, number => {
+    outlines.cells_across(hull, number)
+  }))
 
-    cells.push(Cell { position: sites[leader].position, labels: [], corners })
-  }
+  members = groups.members()
+  cells = List.filled_by(groups.leaders.size, number => Cell<Label> {
+    position: sites[groups.leaders[number]].position,
+    labels: members[number].map(index => sites[index].label),
+    corners: outlines.corners_of(hull, number),
+    neighbors: adjacent[number],
+  })
 
-  for index, site in sites { cells[groups.of_site[index]].labels.push(site.label) }
   Regions { cells, cell_of_site: groups.of_site, hull, outlines }
 }
 

@@ -35,6 +35,13 @@ pub fn group(positions: [Direction]) -> Groups {
   Groups { leaders, of_site }
 }
 
+// Returns the sites in each group.
+pub fn Groups.members(self) -> List<List<Size>> {
+  var members = List.filled(@leaders.size, List<Size>())
+  for site, group in @of_site { members[group].push(site) }
+  members
+}
+
 fn coincide(a: Direction, b: Direction) -> Bool { a.distance_to(b) <= tolerance }
 
 // Groups, by the small cube of space that their leader is in.

@@ -2,7 +2,7 @@
 
 import math { tau }
 import ./direction { Direction }
-import ./hull { Hull }
+import ./hull { Hull, Spoke }
 import ./point
 
 // Lengths up to this many radians are put down to rounding. It's a few times a corner's error, and
@@ -84,30 +84,42 @@ fn Outlines.gap(self, face: Size, other: Size) -> F64 {
   (@corners[face].vector() - @corners[other].vector()).length()
 }
 
-// Returns a cell's borders, counterclockwise. Each one ends where the next starts.
-pub fn Outlines.borders(self, hull: Hull, cell: Size) -> List<Border> {
-  if hull.points.size == 1 { return [] }
-  if hull.points.size == 2 { return [whole_circle(hull, cell)] }
-
+// Returns the spokes that cross a border of the cell. The rest lead to cells that it only touches.
+fn Outlines.crossing_spokes(self, hull: Hull, cell: Size) -> List<Spoke> {
   spokes = hull.spokes[cell]
-  var borders = List<Border>(), start = @corners[spokes[spokes.size - 1].face]
-  for spoke in spokes {
-    end = @corners[spoke.face]
-    if start != end {
-      axis = axis_between(hull, cell, spoke.neighbor)
-      borders.push(Border {
-        neighbor: spoke.neighbor,
-        start,
-        end,
-        axis,
-        length: start.distance_to(end),
-      })
-    }
+  if hull.faces.is_empty() { return spokes }
 
-    start = end
+  var crossing = List<Spoke>(), before = spokes[spokes.size - 1].face
+  for spoke in spokes {
+    if @corners[before] != @corners[spoke.face] { crossing.push(spoke) }
+    before = spoke.face
   }
 
-  borders
+  crossing
+}
+
+pub fn Outlines.cells_across(self, hull: Hull, cell: Size) -> List<Size> {
+  @crossing_spokes(hull, cell).map(spoke => spoke.neighbor)
+}
+
+// Returns a cell's corners, counterclockwise. Each is the start of the border with the same index.
+pub fn Outlines.corners_of(self, hull: Hull, cell: Size) -> List<Direction> {
+  if hull.faces.is_empty() { return [] }
+
+  spokes = @crossing_spokes(hull, cell)
+  List.filled_by(spokes.size, index => @corners[spokes[(index - 1).floor_mod(spokes.size)].face])
+}
+
+pub fn Outlines.borders(self, hull: Hull, cell: Size) -> List<Border> {
+  if hull.points.size == 2 { return [whole_circle(hull, cell)] }
+
+  corners = @corners_of(hull, cell)
+  across = @cells_across(hull, cell)
+  List.filled_by(across.size, index => {
+    (start, end) = (corners[index], corners[(index + 1) % corners.size])
+    axis = axis_between(hull, cell, across[index])
+    Border { neighbor: across[index], start, end, axis, length: start.distance_to(end) }
+  })
 }
 
 fn whole_circle(hull: Hull, cell: Size) -> Border {

@@ -1,0 +1,57 @@
+import random
+import vectors { vec3 }
+import ./layouts { Layout, at, divide_among, octahedron, toward }
+
+test "one cell has no neighbors, and two have each other" {
+  expect divide_among([at(1.0, 2.0)]).cells[0].neighbors.is_empty()
+  expect divide_among([at(1.0, 2.0), at(3.0, 4.0)]).cells.map(cell => cell.neighbors) == [[1], [0]]
+}
+
+test "each of the six axes neighbors all but its opposite" {
+  regions = divide_among(octahedron())
+  expect regions.cells[0].neighbors == [1, 2, 3, 4]
+  expect regions.cells[1].neighbors == [0, 2, 4, 5]
+}
+
+test "a site on a circle neighbors just the two beside it" {
+  latitude = each(0.0, 45.0, 89.9999)
+  regions = divide_among(List.filled_by(100, index => at(latitude, F64(index) * 0.7)))
+  for number, cell in regions.cells {
+    expect cell.neighbors == [(number + 1) % 100, (number + 99) % 100].sorted()
+  }
+}
+
+test "a grid's cells don't neighbor those that they touch at a corner" {
+  step = each(10.0, 0.1, 1e-8)
+  regions = divide_among(List.filled_by(25, index => {
+    at(41.3 + F64(index / 5) * step, 180.0 + F64(index % 5 - 2) * step)
+  }))
+
+  for number in [6, 7, 8, 11, 12, 13, 16, 17, 18] {
+    expect regions.cells[number].neighbors == [number - 5, number - 1, number + 1, number + 5]
+  }
+}
+
+test "a dodecahedron's vertices have three neighbors, though their coordinates are rounded" {
+  golden = (1.0 + 5.0.sqrt()) / 2.0
+  vertices = [(1.0, 1.0), (1.0, -1.0), (-1.0, 1.0), (-1.0, -1.0)].flat_map(((a, b)) => [
+    toward(vec3(a, b, 1.0)),
+    toward(vec3(a, b, -1.0)),
+    toward(vec3(0.0, a / golden, b * golden)),
+    toward(vec3(a / golden, b * golden, 0.0)),
+    toward(vec3(b * golden, 0.0, a / golden)),
+  ])
+
+  regions = divide_among(vertices)
+  expect regions.cells.size == 20
+  expect regions.cells.all(cell => cell.neighbors.size == 3)
+}
+
+test "a cell's neighbors are the cells across its borders" (layout: Layout, seed: u32) {
+  var rng = random.new(seed)
+  regions = layout.regions(edit rng)
+  for number, cell in regions.cells {
+    expect cell.neighbors == regions.borders(number).map(border => border.neighbor).sorted()
+    expect cell.neighbors.all(other => regions.cells[other].neighbors.has(number))
+  }
+}
