@@ -4,6 +4,7 @@
 
 pub module
 
+import ./src/area
 import ./src/coincidence
 import ./src/direction
 import ./src/hull { Hull }
@@ -35,6 +36,8 @@ pub data Cell<Label: Owned + Copy> {
   // The numbers of the cells that share a border with it, and not just a corner, in ascending
   // order.
   neighbors: List<Size>,
+  // In steradians, of which the sphere has 4 pi.
+  area: F64,
 }
 
 // A sphere that's been divided into cells. A cell's number is its index in `cells`.
@@ -82,11 +85,15 @@ pub fn divide<Label: Owned + Copy>(sites: [Site<Label>]) -> Regions<Label> fails
   }))
 
   members = groups.members()
-  cells = List.filled_by(groups.leaders.size, number => Cell<Label> {
-    position: sites[groups.leaders[number]].position,
-    labels: members[number].map(index => sites[index].label),
-    corners: outlines.corners_of(hull, number),
-    neighbors: adjacent[number],
+  cells = List.filled_by(groups.leaders.size, number => {
+    corners = outlines.corners_of(hull, number)
+    Cell<Label> {
+      position: sites[groups.leaders[number]].position,
+      labels: members[number].map(index => sites[index].label),
+      neighbors: adjacent[number],
+      area: area.of_cell(hull, number, corners),
+      corners,
+    }
   })
 
   Regions { cells, cell_of_site: groups.of_site, hull, outlines }

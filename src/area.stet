@@ -1,0 +1,35 @@
+// The areas of cells, in steradians.
+
+import math { tau }
+import vectors { Vec3 }
+import ./direction { Direction }
+import ./hull { Hull }
+
+pub fn of_cell(hull: Hull, cell: Size, corners: [Direction]) -> F64 {
+  if hull.points.size <= 2 { return 2.0 * tau / F64(hull.points.size) }
+
+  // Each formula is poor where the other is good. This asks if every corner is within 60°.
+  site = hull.points[cell].vector()
+  vectors = corners.map(corner => corner.vector())
+  is_compact = vectors.all(corner => corner.dot(site) > 0.5)
+  if is_compact { by_triangles(site, vectors) } else { by_angles(hull, cell) }
+}
+
+// Adds up a triangle from the site to each border, by Van Oosterom and Strackee's formula. Its
+// error shrinks with the cell, but it breaks down when two vertices are nearly opposite.
+fn by_triangles(site: Vec3<F64>, corners: [Vec3<F64>]) -> F64 {
+  math.exact_sum(List.filled_by(corners.size, index => {
+    (start, end) = (corners[index], corners[(index + 1) % corners.size])
+    volume = site.dot((start - site).cross(end - site))
+    2.0 * volume.atan2(1.0 + site.dot(start) + start.dot(end) + end.dot(site))
+  }))
+}
+
+// A cell's area is what the hull's angles at its site lack of a full turn. That holds for any
+// shape, but the subtraction would leave nothing of a tiny cell.
+fn by_angles(hull: Hull, cell: Size) -> F64 {
+  chords = hull.spokes[cell].map(spoke => hull.points[cell].chord_to(hull.points[spoke.neighbor]))
+  tau - math.exact_sum(List.filled_by(chords.size, index => {
+    direction.angle_between(chords[index], chords[(index + 1) % chords.size])
+  }))
+}
