@@ -8,6 +8,7 @@ import ./src/area
 import ./src/coincidence
 import ./src/direction
 import ./src/hull { Hull }
+import ./src/journey
 import ./src/neighbors
 import ./src/outline { Outlines }
 import ./src/point { Point }
@@ -18,6 +19,10 @@ pub type DirectionError = direction.DirectionError
 
 // A great-circle arc between two cells.
 pub type Border = outline.Border
+
+// The part of a journey that's in one cell.
+pub type Leg = journey.Leg
+pub type OppositeWaypoints = journey.OppositeWaypoints
 
 // Sites that are no more than this many radians apart share a cell.
 pub const coincidence_tolerance = coincidence.tolerance
@@ -110,3 +115,9 @@ pub fn Regions.borders(self, cell: Size) -> List<Border> {
 // Returns the number of the cell that a place is in. A place on a border or a corner belongs to the
 // lowest-numbered cell that meets there.
 pub fn Regions.owner(self, place: Direction) -> Size { @hull.nearest(place) }
+
+// Returns the cells that a journey crosses, in order. It takes the shortest way from each waypoint
+// to the next. A cell that it only touches is left out, unless that cell owns a waypoint.
+pub fn Regions.journey(self, waypoints: [Direction]) -> List<Leg> fails OppositeWaypoints {
+  journey.legs(@hull, waypoints)
+}

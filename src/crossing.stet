@@ -1,0 +1,74 @@
+// Follows one great-circle arc from cell to cell, in whole numbers.
+//
+// The arc is the straight line from its start to its end, as seen from the sphere's center. Along
+// that line, one site's lead over another changes at a steady rate, so the leads at the two ends
+// say where their border is crossed.
+
+import big { Integer }
+import ./direction { Direction }
+import ./exact { Vector }
+import ./hull { Hull }
+
+// A cell that the arc passes through, and where it leaves that cell or ends.
+pub data Passage { cell: Size, exit: Direction }
+
+// The ends can't be opposite. Where the arc meets a corner, or starts on a border, some passages
+// may have no length.
+pub fn passages(hull: Hull, start: Direction, end: Direction) -> List<Passage> {
+  arc = Arc { start: start.exact().vector, end: end.exact().vector }
+  var found = List<Passage>(), cell = hull.nearest(start)
+
+  // Each step is to a site that's nearer to the end, so no cell comes twice.
+  loop {
+    rivals = arc.rivals(hull, cell)
+    owner = owner_along(cell, rivals)
+    next = first_to_overtake(rivals) else {
+      found.push(Passage { cell: owner, exit: end })
+      return found
+    }
+
+    found.push(Passage { cell: owner, exit: arc.border_with(next) })
+    cell = next.cell
+  }
+}
+
+type Arc { start: Vector, end: Vector }
+
+// A neighboring cell, with how far its site trails at the arc's start and leads at its end.
+type Rival { cell: Size, deficit: Integer, lead: Integer }
+
+fn Arc.rivals(self, hull: Hull, cell: Size) -> List<Rival> {
+  site = hull.points[cell].direction.exact()
+  hull.spokes[cell].map(spoke => {
+    chord = site.chord_to(hull.points[spoke.neighbor].direction.exact())
+    Rival { cell: spoke.neighbor, deficit: @start.dot(chord).neg(), lead: @end.dot(chord) }
+  })
+}
+
+// An arc that runs along a border belongs to the lower-numbered cell, as each of its points does.
+fn owner_along(cell: Size, rivals: [Rival]) -> Size {
+  tied =
+    rivals.first_where(rival => rival.deficit.is_zero() and rival.lead.is_zero()) else return cell
+
+  min(cell, tied.cell)
+}
+
+fn first_to_overtake(rivals: [Rival]) -> Rival? {
+  var first: Rival? = none
+  for rival in rivals {
+    if rival.lead.sign() <= 0 { continue }
+    if first is some(other) and not rival.overtakes_before(other) { continue }
+    first = rival
+  }
+
+  first
+}
+
+// A rival overtakes at deficit / (deficit + lead) of the way.
+fn Rival.overtakes_before(self, other: Rival) -> Bool {
+  @deficit.mul(other.lead).compare(other.deficit.mul(@lead)) < 0
+}
+
+fn Arc.border_with(self, rival: Rival) -> Direction {
+  direction.toward(@start.scale(rival.lead).plus(@end.scale(rival.deficit)).rounded())
+}
