@@ -4,6 +4,7 @@
 
 pub module
 
+import math { pi }
 import ./src/area
 import ./src/coincidence
 import ./src/direction
@@ -119,5 +120,21 @@ pub fn Regions.owner(self, place: Direction) -> Size { @hull.nearest(place) }
 // Returns the cells that a journey crosses, in order. It takes the shortest way from each waypoint
 // to the next. A cell that it only touches is left out, unless that cell owns a waypoint.
 pub fn Regions.journey(self, waypoints: [Direction]) -> List<Leg> fails OppositeWaypoints {
+  claim fails == any index in 0..waypoints.size - 1 {
+    waypoints[index].distance_to(waypoints[index + 1]) >= pi - 1e-12
+  }
+
+  claim if succeeds {
+    journey.is_unbroken(result) and result.is_empty() == waypoints.is_empty()
+  }
+
+  claim if succeeds and waypoints.first() is some(first) {
+    result[0].entry == first and result[0].cell == @owner(first)
+  }
+
+  claim if succeeds and waypoints.last() is some(last) {
+    result[result.size - 1].exit == last and result[result.size - 1].cell == @owner(last)
+  }
+
   journey.legs(@hull, waypoints)
 }

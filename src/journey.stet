@@ -30,32 +30,68 @@ pub OppositeWaypoints is Shown {
 }
 
 pub fn legs(hull: Hull, waypoints: [Direction]) -> List<Leg> fails OppositeWaypoints {
+  claim fails == any index in 0..waypoints.size - 1 {
+    waypoints[index].distance_to(waypoints[index + 1]) >= pi - 1e-12
+  }
+
+  claim if succeeds {
+    is_unbroken(result) and result.is_empty() == waypoints.is_empty()
+  }
+
+  claim if succeeds and waypoints.first() is some(first) {
+    result[0].entry == first and result[0].cell == hull.nearest(first)
+  }
+
+  claim if succeeds and waypoints.last() is some(last) {
+    result[result.size - 1].exit == last and result[result.size - 1].cell == hull.nearest(last)
+  }
+
   for index in 0..waypoints.size - 1 {
     if are_opposite(waypoints[index], waypoints[index + 1]) { fail OppositeWaypoints { index } }
   }
 
   start = waypoints.first() else return []
   var trail = Trail.starting(hull.nearest(start), start)
-  for waypoint in waypoints[1..] { trail.travel(hull, waypoint) }
-  trail.finished + [trail.current]
+  for index in 1..waypoints.size {
+    invariant trail.legs[0].entry == start and trail.legs[0].cell == hull.nearest(start)
+    invariant trail.last().exit == waypoints[index - 1]
+    invariant trail.last().cell == hull.nearest(waypoints[index - 1])
+
+    trail.travel(hull, waypoints[index])
+  }
+
+  trail.legs
 }
 
 fn are_opposite(a: Direction, b: Direction) -> Bool {
   a.distance_to(b) >= pi - coincidence.tolerance
 }
 
+// Each leg starts just where the one before it ends, and is in another cell.
+pub spec fn is_unbroken(legs: [Leg]) -> Bool {
+  every index in 1..legs.size {
+    legs[index].entry == legs[index - 1].exit
+      and identical(legs[index].entry_distance, legs[index - 1].exit_distance)
+      and legs[index].cell != legs[index - 1].cell
+  }
+}
+
 // A journey so far.
-type Trail { finished: List<Leg>, current: Leg }
+type Trail { legs: List<Leg> }
+  claim @legs.size > 0 and is_unbroken(@legs)
 
 fn Trail.starting(cell: Size, start: Direction) -> Trail {
-  current = Leg { cell, entry: start, exit: start, entry_distance: 0.0, exit_distance: 0.0 }
-  Trail { finished: [], current }
+  Trail { legs: [Leg { cell, entry: start, exit: start, entry_distance: 0.0, exit_distance: 0.0 }] }
 }
+
+fn Trail.last(self) -> Leg { @legs[@legs.size - 1] }
 
 // Goes on by the shortest way to the next waypoint.
 fn Trail.travel(edit self, hull: Hull, end: Direction) {
-  start = @current.exit
-  traveled = @current.exit_distance
+  claim @legs[0].entry == old @legs[0].entry and @legs[0].cell == old @legs[0].cell
+  claim @last().exit == end and @last().cell == hull.nearest(end)
+
+  Leg { exit: start, exit_distance: traveled, .. } = @last()
   length = start.distance_to(end)
   var reached = 0.0
   for passage in crossing.passages(hull, start, end) {
@@ -72,16 +108,16 @@ fn Trail.travel(edit self, hull: Hull, end: Direction) {
 
 // Records that the way from the trail's end to `exit` is in this cell.
 fn Trail.advance(edit self, cell: Size, exit: Direction, exit_distance: F64) {
-  if cell == @current.cell {
-    @current = Leg { ..@current, exit, exit_distance }
+  last = @last()
+  if cell == last.cell {
+    @legs[@legs.size - 1] = Leg { ..last, exit, exit_distance }
   } else {
-    @finished.push(@current)
-    @current = Leg {
+    @legs.push(Leg {
       cell,
-      entry: @current.exit,
+      entry: last.exit,
       exit,
-      entry_distance: @current.exit_distance,
+      entry_distance: last.exit_distance,
       exit_distance,
-    }
+    })
   }
 }
