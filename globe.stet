@@ -81,6 +81,16 @@ pub fn divide<Label: Owned + Copy>(sites: [Site<Label>]) -> Regions<Label> fails
     }
   }
 
+  // A cell has the labels of just its own sites, in order.
+  claim if succeeds {
+    every number, cell in result.cells {
+      identical(
+        cell.labels,
+        coincidence.sites_in(result.cell_of_site, number).map(index => sites[index].label),
+      )
+    }
+  }
+
   if sites.is_empty() { fail NoSites {} }
 
   groups = coincidence.group(sites.map(site => site.position))

@@ -37,9 +37,24 @@ pub fn group(positions: [Direction]) -> Groups {
 
 // Returns the sites in each group.
 pub fn Groups.members(self) -> List<List<Size>> {
+  claim result.size == @leaders.size
+  claim every group, sites in result { sites == sites_in(@of_site, group) }
+
   var members = List.filled(@leaders.size, List<Size>())
-  for site, group in @of_site { members[group].push(site) }
+  for site, group in @of_site {
+    invariant members.size == @leaders.size
+    invariant every other, sites in members {
+      sites == range_list(0, site).filter(earlier => @of_site[earlier] == other)
+    }
+
+    members[group].push(site)
+  }
+
   members
+}
+
+pub spec fn sites_in(of_site: [Size], group: Int) -> [Int] {
+  range_list(0, of_site.size).filter(site => of_site[site] == group)
 }
 
 fn coincide(a: Direction, b: Direction) -> Bool { a.distance_to(b) <= tolerance }
