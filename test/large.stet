@@ -40,6 +40,20 @@ fn check_nearest(regions: Regions<Int>, cell: Size, place: Direction) {
   }
 }
 
+fn check_cells(regions: Regions<Int>) {
+  for number, cell in regions.cells {
+    across = regions.borders(number).map(border => border.neighbor).sorted()
+    if across.size < 2 or across != cell.neighbors or not (cell.area > 0.0) {
+      fail Wrong { problem: "cell {number} isn't valid" }
+    }
+  }
+
+  total = math.exact_sum(regions.cells.map(cell => cell.area))
+  if not total.is_near(4.0 * pi, 1e-12 + 1e-15 * F64(regions.cells.size)) {
+    fail Wrong { problem: "the areas add up to {total}" }
+  }
+}
+
 fn run(layout: Layout, count: Size) {
   var rng = random.new(1)
   sites = List.filled_by(count, index => {
@@ -63,11 +77,7 @@ fn run(layout: Layout, count: Size) {
   legs = regions.journey([places[0], places[500], places[501]])
   traveled = Clock.monotonic()
 
-  area_error = math.exact_sum(regions.cells.map(cell => cell.area)) - 4.0 * pi
-  if not area_error.is_near(0.0, 1e-9) {
-    fail Wrong { problem: "the areas are off by {area_error}" }
-  }
-
+  check_cells(regions)
   for index in 0..1000 by 100 { check_nearest(regions, owners[index], places[index]) }
   for _ in 0..10 {
     leg = legs[rng.below(legs.size)]
@@ -76,18 +86,20 @@ fn run(layout: Layout, count: Size) {
     check_nearest(regions, cell, regions.cells[cell].corners[0])
   }
 
-  Console.print(
-    "{layout.name}: {regions.cells.size} cells in {divided - started}, "
-      + "{places.size} owners in {searched - divided}, {legs.size} legs in {traveled - searched}, "
-      + "areas off by {area_error}"
-  )
+  times = [
+    "{regions.cells.size} cells in {divided - started}",
+    "{places.size} owners in {searched - divided}",
+    "{legs.size} legs in {traveled - searched}",
+  ]
+
+  Console.print("{layout.name}: {times.join(", ")}")
 }
 
 fn main() {
   count = match Env.args() {
     [] => 20_000
-    [number] if number.to_int() is some(n) and n >= 10 => n
-    else => fail Wrong { problem: "the argument is a number of sites, at least 10" }
+    [number] if number.to_int() is some(n) and n >= 100 => n
+    else => fail Wrong { problem: "the argument is a number of sites, at least 100" }
   }
 
   for layout in Layout.all { run(layout, count) }

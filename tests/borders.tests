@@ -24,7 +24,7 @@ fn expect_valid_borders(regions: Regions<Int>) {
       expect back.start == border.end and back.end == border.start
 
       // All along it, both cells' sites are as near as any.
-      for fraction in [0.0, 0.3, 0.5] {
+      for fraction in [0.0, 0.3, 0.5, 1.0] {
         place = border.point_at(fraction)
         expect is_within(regions, number, place, 3e-14)
         expect is_within(regions, border.neighbor, place, 3e-14)

@@ -39,6 +39,8 @@ test "opposite waypoints are refused, and nearly opposite ones aren't" {
   expect cells_along(regions, [at(0.0, 0.0), at(-1e-9, 180.0)]) == [1, 5, 3]
 }
 
+expect "{OppositeWaypoints { index: 1 }}".starts_with("waypoints 1 and 2 are opposite")
+
 test "a journey through a corner leaves out the cells that it only touches" {
   regions = divide_among(List.filled_by(12, index => at(40.0, F64(index * 30))))
   expect cells_along(regions, [at(10.0, 92.0), at(10.0, 272.0)]) == [3, 9]
