@@ -1,2 +1,57 @@
 # globe
-Divides a sphere into the regions nearest each site. SPEC.md describes it, and NOTES.md lists its rules.
+Divides a sphere into the regions nearest each of your sites (a spherical Voronoi diagram). It gives each cell's corners, borders, area and neighbors, says which cell a place is in, and lists the cells that a journey crosses. The poles and the date line need no care.
+
+Add it to a program with `stet add PATH/TO/THIS/FOLDER maps/globe`, and then:
+
+```stet
+import maps/globe { Direction, Site }
+
+fn main() {
+  london = Direction.from_degrees(51.47, -0.45)
+  tokyo = Direction.from_degrees(35.55, 139.78)
+  regions = globe.divide([
+    Site<Text> { label: "London", position: london },
+    Site<Text> { label: "Tokyo", position: tokyo },
+    Site<Text> { label: "North Pole", position: Direction.from_vector(0.0, 0.0, 1.0) },
+  ])
+
+  cell = regions.cells[regions.owner(Direction.from_degrees(48.86, 2.35))]
+  Console.print("Paris is in the cell of {cell.labels[0]}, which has {cell.neighbors.size} neighbors")
+
+  // This prints London, North Pole and Tokyo.
+  for leg in regions.journey([london, tokyo]) { Console.print(regions.cells[leg.cell].labels[0]) }
+}
+```
+
+demo/main.stet is a longer example. Build it with `stet build demo/main.stet -o tmp/demo`, and run `tmp/demo`.
+
+## Calls
+Latitudes and longitudes are in degrees. Lengths are in radians and areas in steradians, so multiply them by your sphere's radius and by its square. A cell is known by its number, which is its index in `regions.cells`.
+
+| Call | What it gives |
+|-|-|
+| `Direction.from_degrees(latitude, longitude)`, `Direction.from_vector(x, y, z)` | A place, with `latitude()`, `longitude()`, `vector()` and `distance_to(other)`. It fails for a number that isn't finite, a latitude beyond ±90 or a zero vector. |
+| `divide(sites)` | The regions. Labels can be of any type. It fails only if there are no sites. |
+| `regions.cells` | Each cell's `position`, `labels`, `corners`, `neighbors` and `area`, in the order of the sites. |
+| `regions.cell_of_site` | Each site's cell number. Sites within 1e-12 radians share a cell, so this can differ from the site's index. |
+| `regions.borders(cell)` | Its arcs, counterclockwise, each with a `neighbor`, `start`, `end`, `axis` and `length`. To draw one, sample `point_at(fraction)`. |
+| `regions.owner(place)` | The cell whose position is nearest. A place on a border goes to the lowest number. |
+| `regions.journey(waypoints)` | A leg for each cell crossed, with its `cell`, `entry`, `exit`, `entry_distance`, `exit_distance` and `length()`. It takes the shortest way between waypoints, and fails if two in a row are opposite. |
+
+One site owns the whole sphere. Two have a half each, with no corners, and a whole circle as their border. Sites on one circle have cells like the segments of an orange, with two corners each.
+
+## Precision and speed
+Each place is rounded once, by about 1e-15 radians at most, to a point that's exactly on the sphere. From there, the hull, owners and the order of crossings are decided exactly, so sites can be millimeters apart on Earth. Corners are good to about 1e-14 radians. The areas add up to 4π within 1e-12, plus 1e-15 for each cell.
+
+On one core, a million scattered sites took 7 seconds and 1 GB, and `owner` then took 5 microseconds. A million on one circle took 12 to 36 seconds. `owner` and `journey` look at every neighbor of the cells that they pass, so they're slower near a cell that has thousands. test/large.stet measures these.
+
+## What's proved
+These hold for every call that returns. Those about `divide` and `journey` are checked with Int and Text labels.
+- Neighbor lists are mutual, and no cell is its own neighbor.
+- Every site is in exactly one cell, which holds its label and whose position is within 1e-12 radians of it, as `distance_to` measures.
+- A journey starts at its first waypoint, in the cell that `owner` gives for it, and ends likewise at its last. Each leg starts just where the one before it ended, and is in a different cell from that one.
+- Coordinates, lists of sites and journeys are refused for just the reasons above.
+- The points that the exact decisions are made on lie exactly on the sphere.
+
+## What's only tested
+The geometry is tested and not proved: that `owner` finds the nearest site and breaks ties as above, that the neighbors, corners, borders and areas are the right ones, that the areas add up, that coincident sites are always found, that a journey's legs are in the right cells, and that no call panics or runs forever. The tests compare with a search of every site, on generated layouts that include clusters, grids, circles and repeats. A few internal assumptions, and the ranges of a cell number and of `point_at`'s fraction, are checked at run time, and panic if they fail.
