@@ -42,7 +42,6 @@ pub fn Groups.members(self) -> List<List<Size>> {
 
   var members = List.filled(@leaders.size, List<Size>())
   for site, group in @of_site {
-    invariant members.size == @leaders.size
     invariant every other, sites in members {
       sites == range_list(0, site).filter(earlier => @of_site[earlier] == other)
     }

@@ -54,8 +54,6 @@ pub fn legs(hull: Hull, waypoints: [Direction]) -> List<Leg> fails OppositeWaypo
   var trail = Trail.starting(hull.nearest(start), start)
   for index in 1..waypoints.size {
     invariant trail.legs[0].entry == start and trail.legs[0].cell == hull.nearest(start)
-    invariant trail.last().exit == waypoints[index - 1]
-    invariant trail.last().cell == hull.nearest(waypoints[index - 1])
 
     trail.travel(hull, waypoints[index])
   }

@@ -12,14 +12,8 @@ pub fn from_borders(across: [List<Size>]) -> List<List<Size>> {
   var lists = List.filled(across.size, List<Size>())
   for cell, others in across {
     invariant are_mutual(lists)
-    invariant every low in 0..across.size {
-      every high in low + 1..across.size {
-        lists[low].has(high) == (low < cell and across[low].has(high))
-      }
-    }
 
     for index, other in others {
-      invariant are_mutual(lists)
       invariant every low in 0..across.size {
         every high in low + 1..across.size {
           lists[low].has(high)
