@@ -16,7 +16,7 @@
 - A site joins the earliest cell whose first site is within 1e-12 radians. Later sites of a cell don't count, so a chain of close sites can't stretch it, and two close sites can land in different cells if only one is in reach of that first site.
 - A tie is judged after places are rounded. Halfway between longitudes 10 and 30 has one owner, always the same, but rounding may pick the later site.
 - A border of up to 1e-14 radians counts as a corner, and doesn't make its cells neighbors.
-- Sites on one parallel or meridian, or on a grid of latitudes and longitudes, share their circles exactly. Hundreds of rounded vectors along a tilted circle don't, so their cells can have extra, very short borders where they meet.
+- Sites on one parallel or meridian, or on a grid of latitudes and longitudes, share their circles exactly. Rounded vectors along a tilted circle don't, so if they're close together, their cells can have extra, very short borders where they meet.
 - A journey leaves out a cell that it's in for no more than 1e-14 radians, unless the cell owns a waypoint. So one leg's cell may touch the next one's only at a corner, and a leg may have no length.
 - A journey along a border is in the cell that owns the border.
 - A journey with no waypoints has no legs. Waypoints within 1e-12 radians of opposite count as opposite.

@@ -1,10 +1,10 @@
 # globe
 Divides a sphere into the regions nearest each of your sites (a spherical Voronoi diagram). It gives each cell's corners, borders, area and neighbors, says which cell a place is in, and lists the cells that a journey crosses. The poles and the date line need no care.
 
-Add it to a program with `stet add PATH/TO/THIS/FOLDER maps/globe`, and then:
+Add it to a program with `stet add PATH/TO/THIS/FOLDER local/globe`, and then:
 
 ```stet
-import maps/globe { Direction, Site }
+import local/globe { Direction, Site }
 
 fn main() {
   london = Direction.from_degrees(51.47, -0.45)
