@@ -74,6 +74,38 @@ test "the six axes have a cube's faces as cells, running counterclockwise" {
   }
 }
 
+test "a fraction of a whole circle is that share of its longitudes, eastward for the north" {
+  regions = divide_among([at(30.0, 0.0), at(-30.0, 0.0)])
+  (north, south) = (regions.borders(0)[0], regions.borders(1)[0])
+  fraction = each(0.1, 0.25, 0.5, 0.9)
+  start = north.start.longitude()
+  expect north.point_at(fraction).distance_to(at(0.0, start + 360.0 * fraction)) < 2e-15
+  expect south.point_at(fraction).distance_to(at(0.0, start - 360.0 * fraction)) < 2e-15
+}
+
+test "a fraction of half a meridian is that share of its latitudes" {
+  regions = divide_among([at(10.0, 0.0), at(10.0, 40.0), at(10.0, 200.0)])
+  border = regions.borders(0).first_where(border => border.neighbor == 1)
+    else panic("the first two are neighbors")
+
+  fraction = each(0.1, 0.25, 0.5, 0.9)
+  expect border.point_at(fraction).distance_to(at(180.0 * fraction - 90.0, 20.0)) < 2e-15
+}
+
+test "equal fractions of a border are equally long" (layout: Layout, seed: u32) {
+  var rng = random.new(seed)
+  regions = layout.regions(edit rng)
+  for border in regions.borders(rng.below(regions.cells.size)) {
+    expect border.point_at(0.0) == border.start and border.point_at(1.0) == border.end
+
+    // Half a border at most, so that the shortest way between the two is along it.
+    (from, share) = (rng.float() / 2.0, rng.float() / 2.0)
+    distance = border.point_at(from).distance_to(border.point_at(from + share))
+    expect distance.is_near(share * border.length, 4e-15)
+    expect border.start.distance_to(border.point_at(from)).is_near(from * border.length, 4e-15)
+  }
+}
+
 test "corners that only rounding parts are one corner" {
   center = toward(vec3(0.3, -0.5, 0.8))
   regions = divide_among(List.filled_by(7, index => on_circle(center, 1.0, F64(index) * tau / 7.0)))
