@@ -35,7 +35,7 @@ Latitudes and longitudes are in degrees. Lengths are in radians and areas in ste
 | `regions.cells` | Each cell's `position`, `labels`, `corners`, `neighbors` and `area`, in the order of the sites. |
 | `regions.cell_of_site` | Each site's cell number. Sites within 1e-12 radians share a cell, so this can differ from the site's index. |
 | `regions.borders(cell)` | Its arcs, counterclockwise, each with a `neighbor`, `start`, `end`, `axis` and `length`. To draw one, sample `point_at(fraction)`. |
-| `regions.owner(place)` | The cell whose position is nearest. A place on a border goes to the lowest number. |
+| `regions.owner(place)` | The cell whose position is nearest. A place that's exactly on a border, [once it and the sites are rounded](#ties), goes to the lowest number. |
 | `regions.journey(waypoints)` | A leg for each cell crossed, with its `cell`, `entry`, `exit`, `entry_distance`, `exit_distance` and `length()`. It takes the shortest way between waypoints, and fails if two in a row are opposite. |
 
 One site owns the whole sphere. Two have a half each, with no corners, and a whole circle as their border. Sites on one circle have cells like the segments of an orange, with two corners each.
@@ -44,6 +44,11 @@ One site owns the whole sphere. Two have a half each, with no corners, and a who
 Each place is rounded once, by about 1e-15 radians at most, to a point that's exactly on the sphere. From there, the hull, owners and the order of crossings are decided exactly, so sites can be millimeters apart on Earth. Corners are good to about 1e-14 radians. The areas add up to 4π within 1e-12, plus 1e-15 for each cell.
 
 On one core, a million scattered sites took 7 seconds and 1 GB, and `owner` then took 5 microseconds. A million on one circle took 12 to 36 seconds. `owner` and `journey` look at every neighbor of the cells that they pass, so they're slower near a cell that has thousands. test/large.stet measures these.
+
+## Ties
+A tie is judged after places are rounded, so most places that are halfway on paper aren't ties. With sites at (0, 10) and (0, 30), the place (0, 20) goes to the one at longitude 30, whichever is listed first. If a place's distances from two sites differ by less than about 4e-15 radians, don't count on which of them gets it. It still has one owner, and always the same one.
+
+Rounding does keep a tie on the equator or the prime meridian between sites that mirror each other across it, and at a pole among sites of one latitude. Those go to the lowest number.
 
 ## What's proved
 These hold for every call that returns. Those about `divide` and `journey` are checked with Int and Text labels.

@@ -124,7 +124,8 @@ pub fn Regions.borders(self, cell: Size) -> List<Border> {
 }
 
 // Returns the number of the cell that a place is in. A place on a border or a corner belongs to the
-// lowest-numbered cell that meets there.
+// lowest-numbered cell that meets there. That's judged after the place and the sites are rounded,
+// so either of two sites may get a place whose distances from them differ by less than 4e-15.
 pub fn Regions.owner(self, place: Direction) -> Size { @hull.nearest(place) }
 
 // Returns the cells that a journey crosses, in order. It takes the shortest way from each waypoint

@@ -36,6 +36,33 @@ test "a border belongs to the site that was listed first, and nothing beyond it 
   expect divide_among([north, south]).owner(at(-1e-15, longitude)) == 1
 }
 
+test "the prime meridian is an exact tie between mirror images" {
+  (latitude, longitude) = (each(0.0, 33.3, -45.0), each(0.1, 20.0, 45.0, 135.0))
+  (east, west) = (at(latitude, longitude), at(latitude, -longitude))
+  place = at(each(0.0, 71.9), each(0.0, 180.0))
+  expect divide_among([east, west]).owner(place) == 0
+  expect divide_among([west, east]).owner(place) == 0
+}
+
+// README.md gives this example.
+test "rounding can settle what would have been a tie" {
+  expect divide_among([at(0.0, 10.0), at(0.0, 30.0)]).owner(at(0.0, 20.0)) == 1
+  expect divide_among([at(0.0, 30.0), at(0.0, 10.0)]).owner(at(0.0, 20.0)) == 0
+}
+
+test "rounding never gives a place to a site that's 4e-15 radians farther" {
+  // A step toward one site is also a step away from the other.
+  step = 2e-15.to_degrees()
+  for middle in -89..=89 {
+    for reach in 1..=10 {
+      (halfway, offset) = (F64(middle), F64(reach))
+      regions = divide_among([at(0.0, halfway - offset), at(0.0, halfway + offset)])
+      expect regions.owner(at(0.0, halfway - step)) == 0
+      expect regions.owner(at(0.0, halfway + step)) == 1
+    }
+  }
+}
+
 test "a corner belongs to the first of all the sites that meet there" (seed: u32) {
   var rng = random.new(seed), ring = List.filled_by(12, index => at(50.0, F64(index * 30)))
   rng.shuffle(edit ring)
