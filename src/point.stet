@@ -14,7 +14,7 @@ const half_bits = 52
 const half_scale = F64(1 << half_bits)
 
 // A float result is trusted if it exceeds this share of the size of its terms. Rounding can account
-// for at most a fifth of that.
+// for at most a fifth of that, which point.tests measures.
 const rounding_margin = 1e-14
 
 pub fn Point.new(direction: Direction) -> Point {
@@ -46,18 +46,31 @@ fn side_from_sign(sign: Int) -> Side {
   if sign > 0 { :inside } else if sign < 0 { :outside } else { :on }
 }
 
+// A result in floats, whose sign can be trusted if it's more than `margin` from 0.
+type Estimate { value: F64, margin: F64 }
+
+// Returns none if it's too close to call.
+fn Estimate.side(self) -> Side? {
+  if @value > @margin { :inside } else if @value < -@margin { :outside } else { none }
+}
+
 // Says where this point is, relative to the circle that runs counterclockwise through a, b and c.
 // Inside the circle is the same as above their face of a convex hull.
 pub fn Point.side_of_circle(self, a: Point, b: Point, c: Point) -> Side {
-  (to_a, to_b, to_c) = (@chord_to(a), @chord_to(b), @chord_to(c))
-  height = to_b.cross(to_a).dot(to_c)
-  if height.abs() > rounding_margin * size_of(to_a) * size_of(to_b) * size_of(to_c) {
-    return if height > 0.0 { :inside } else { :outside }
-  }
+  if @height_above(a, b, c).side() is some(side) { return side }
 
   base = a.direction.exact()
   normal = exact.normal(base, b.direction.exact(), c.direction.exact())
   side_from_sign(normal.dot(base.chord_to(@direction.exact())).sign())
+}
+
+// Returns this point's height above the triangle a, b, c, times twice the triangle's area.
+fn Point.height_above(self, a: Point, b: Point, c: Point) -> Estimate {
+  (to_a, to_b, to_c) = (@chord_to(a), @chord_to(b), @chord_to(c))
+  Estimate {
+    value: to_b.cross(to_a).dot(to_c),
+    margin: rounding_margin * size_of(to_a) * size_of(to_b) * size_of(to_c),
+  }
 }
 
 // A place whose nearest site is wanted.
@@ -70,14 +83,16 @@ pub fn Target.new(direction: Direction) -> Target {
 // Says where the target is, relative to the half of the sphere that's nearer to `site` than to
 // `rival`.
 pub fn Target.side_of_border(self, site: Point, rival: Point) -> Side {
-  chord = rival.chord_to(site)
-  lead = @vector.dot(chord)
-  if lead.abs() > rounding_margin * size_of(chord) {
-    return if lead > 0.0 { :inside } else { :outside }
-  }
+  if @lead(site, rival).side() is some(side) { return side }
 
   exact_chord = rival.direction.exact().chord_to(site.direction.exact())
   side_from_sign(@direction.exact().vector.dot(exact_chord).sign())
+}
+
+// Returns the cosine of the distance to `site`, less that of the distance to `rival`.
+fn Target.lead(self, site: Point, rival: Point) -> Estimate {
+  chord = rival.chord_to(site)
+  Estimate { value: @vector.dot(chord), margin: rounding_margin * size_of(chord) }
 }
 
 // Returns the center of the circle that runs counterclockwise through three different points.

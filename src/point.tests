@@ -1,4 +1,4 @@
-import random
+import random { Rng }
 
 fn at(latitude: F64, longitude: F64) -> Point { Point(Direction.from_degrees(latitude, longitude)) }
 
@@ -53,4 +53,79 @@ test "the shortcuts in floats agree with whole numbers" (seed: u32) {
 
   center = circle_center(points[0], points[1], points[2])
   expect center.distance_to(direction.toward(normal.rounded())) < 2e-15
+}
+
+// Returns points that are anything from a few radians to a hair's breadth apart. Near the first
+// center, a direction is fine enough that even a chord's 104th bit matters.
+fn points_at_any_scale(count: Size, edit rng: Rng) -> List<Point> {
+  center = if rng.chance(0.25) { vec3(1.0, 0.0, 0.0) } else { random_vector(edit rng) }
+  spread = 10.0.powi(1 - rng.below(if rng.chance(0.5) { 2 } else { 20 }))
+  List.filled_by(count, _ => {
+    scale = if rng.chance(0.2) { 10.0.powi(-rng.below(19)) } else { spread }
+    Point(direction.toward(center + random_vector(edit rng) * scale))
+  })
+}
+
+fn random_vector(edit rng: Rng) -> Vec3<F64> { vec3(rng.normal(), rng.normal(), rng.normal()) }
+
+// The true value is `numerator` over the product of `lengths`.
+fn expect_within_a_fifth(estimate: Estimate, numerator: Integer, lengths: [Integer]) {
+  var denominator = Integer.from_int(1)
+  for length in lengths { denominator = denominator.mul(length) }
+  truth = numerator.divide_to_float(denominator) else panic("a length isn't 0")
+  expect (estimate.value - truth).abs() <= estimate.margin / 5.0
+}
+
+// A wrong sign takes a near tie and a bad rounding at once, which is rare. The error itself shows
+// that the margin is too small long before that.
+test "rounding moves a lead by at most a fifth of its margin" (seed: u32) {
+  var rng = random.new(seed)
+  for _ in 0..30 {
+    [site, rival, near] = points_at_any_scale(3, edit rng) else panic("there are three")
+    place = if rng.chance(0.5) { near.direction } else { direction.toward(random_vector(edit rng)) }
+    (from, to, target) = (rival.direction.exact(), site.direction.exact(), place.exact())
+    expect_within_a_fifth(Target(place).lead(site, rival), target.vector.dot(from.chord_to(to)), [
+      target.length,
+      from.length,
+      to.length,
+    ])
+  }
+}
+
+test "rounding moves a height by at most a fifth of its margin" (seed: u32) {
+  var rng = random.new(seed)
+  for _ in 0..30 {
+    points = points_at_any_scale(4, edit rng)
+    [a, b, c, d] = points.map(point => point.direction.exact()) else panic("there are four")
+    expect_within_a_fifth(
+      points[3].height_above(points[0], points[1], points[2]),
+      exact.normal(a, b, c).dot(a.chord_to(d)),
+      [a.length, b.length, a.length, c.length, a.length, d.length],
+    )
+  }
+}
+
+test "a place that's halfway but for rounding is on the side that whole numbers say" (seed: u32) {
+  var rng = random.new(seed)
+  for _ in 0..50 {
+    [site, rival] = points_at_any_scale(2, edit rng) else panic("there are two")
+    halfway = direction.toward(site.vector() + rival.vector())
+    chord = rival.direction.exact().chord_to(site.direction.exact())
+    expect Target(halfway).side_of_border(site, rival)
+      == side_from_sign(halfway.exact().vector.dot(chord).sign())
+  }
+}
+
+test "a circle's center keeps its precision, however thin the triangle" (seed: u32) {
+  var rng = random.new(seed)
+  for _ in 0..30 {
+    (start, along) = (random_vector(edit rng), random_vector(edit rng) * 10.0.powi(-rng.below(9)))
+    aside = random_vector(edit rng) * (along.length() * 10.0.pow(-3.0 * rng.float()))
+    [a, b, c] = [start, start + along * 0.4 + aside, start + along].map(vector => {
+      direction.toward(vector)
+    }) else panic("there are three")
+
+    truth = direction.toward(exact.normal(a.exact(), b.exact(), c.exact()).rounded())
+    expect circle_center(Point(a), Point(b), Point(c)).distance_to(truth) < 2e-15
+  }
 }
