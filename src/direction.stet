@@ -73,7 +73,7 @@ pub fn Direction.vector(self) -> Vec3<F64> {
 }
 
 internal fn Direction.exact(self) -> exact.Place {
-  claim result.is_on_sphere()
+  claim result.value() == @value() and result.value().is_on_sphere()
 
   north = @north.exact()
   east = @east.exact()
@@ -85,6 +85,29 @@ internal fn Direction.exact(self) -> exact.Place {
     },
     length: product(north.radius, east.radius),
   }
+}
+
+// The exact point that a direction stands for.
+internal spec fn Direction.value(self) -> exact.PlaceValue {
+  opaque
+
+  claim result.length > 0
+
+  north = @north.exact()
+  east = @east.exact()
+  exact.PlaceValue {
+    x: north.x * east.x,
+    y: north.x * east.y,
+    z: north.y * east.radius,
+    length: north.radius * east.radius,
+  }
+}
+
+// Whether this place is nearer to `site` than to `rival`, by however little.
+pub spec fn Direction.is_nearer_to(self, site: Direction, rival: Direction) -> Bool {
+  opaque
+
+  @value().is_nearer_to(site.value(), rival.value())
 }
 
 fn product(a: i128, b: i128) -> Integer { Integer.from_i128(a).mul(Integer.from_i128(b)) }

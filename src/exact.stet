@@ -43,11 +43,38 @@ fn leading(number: Integer, extra_bits: Size) -> F64 {
 // The unit vector `vector / length`.
 pub data Place { vector: Vector, length: Integer }
 
-pub spec fn Place.is_on_sphere(self) -> Bool {
-  x = @vector.x.value()
-  y = @vector.y.value()
-  z = @vector.z.value()
-  @length.value() > 0 and x * x + y * y + z * z == @length.value() * @length.value()
+// A Place as plain numbers, for claims.
+pub spec data PlaceValue { x: Int, y: Int, z: Int, length: Int }
+
+pub spec fn Place.value(self) -> PlaceValue {
+  PlaceValue {
+    x: @vector.x.value(),
+    y: @vector.y.value(),
+    z: @vector.z.value(),
+    length: @length.value(),
+  }
+}
+
+pub spec fn PlaceValue.is_on_sphere(self) -> Bool {
+  @length > 0 and @x * @x + @y * @y + @z * @z == @length * @length
+}
+
+// Returns the cosine of the distance between two places, times both their lengths.
+pub spec fn PlaceValue.dot(self, other: PlaceValue) -> Int {
+  @x * other.x + @y * other.y + @z * other.z
+}
+
+// The nearer of two places has the greater cosine.
+pub spec fn PlaceValue.is_nearer_to(self, site: PlaceValue, rival: PlaceValue) -> Bool {
+  @dot(site) * rival.length > @dot(rival) * site.length
+}
+
+// Returns 1 if this place is nearer to `site`, -1 if it's nearer to `rival`, and 0 for a tie.
+pub fn Place.compare_nearness(self, site: Place, rival: Place) -> Int {
+  claim (result > 0) == @value().is_nearer_to(site.value(), rival.value())
+  claim (result < 0) == @value().is_nearer_to(rival.value(), site.value())
+
+  @vector.dot(site.vector).mul(rival.length).compare(@vector.dot(rival.vector).mul(site.length))
 }
 
 // Returns the straight line from this place to the other, scaled by both their lengths.

@@ -74,7 +74,7 @@ fn Point.height_above(self, a: Point, b: Point, c: Point) -> Estimate {
 }
 
 // A place whose nearest site is wanted.
-pub type Target { direction: Direction, pub readonly vector: Vec3<F64> }
+pub type Target { pub readonly direction: Direction, pub readonly vector: Vec3<F64> }
 
 pub fn Target.new(direction: Direction) -> Target {
   Target { direction, vector: direction.vector() }
@@ -83,10 +83,26 @@ pub fn Target.new(direction: Direction) -> Target {
 // Says where the target is, relative to the half of the sphere that's nearer to `site` than to
 // `rival`.
 pub fn Target.side_of_border(self, site: Point, rival: Point) -> Side {
+  claim if @is_shortcut_right(site, rival) { result == @true_side(site, rival) }
+
   if @lead(site, rival).side() is some(side) { return side }
 
-  exact_chord = rival.direction.exact().chord_to(site.direction.exact())
-  side_from_sign(@direction.exact().vector.dot(exact_chord).sign())
+  side_from_sign(
+    @direction.exact().compare_nearness(site.direction.exact(), rival.direction.exact())
+  )
+}
+
+pub spec fn Target.true_side(self, site: Point, rival: Point) -> Side {
+  if @direction.is_nearer_to(site.direction, rival.direction) { return :inside }
+  if @direction.is_nearer_to(rival.direction, site.direction) { :outside } else { :on }
+}
+
+// Whether floats either give the true side or leave it to whole numbers. That's only tested, since
+// the prover can't relate floats to whole numbers this large.
+pub spec fn Target.is_shortcut_right(self, site: Point, rival: Point) -> Bool {
+  opaque
+
+  if @lead(site, rival).side() is some(side) { side == @true_side(site, rival) } else { true }
 }
 
 // Returns the cosine of the distance to `site`, less that of the distance to `rival`.
