@@ -61,6 +61,9 @@ pub type Regions<Label: Owned + Copy> {
       other != number and other < @cells.size and @cells[other].neighbors.has(number)
     }
   }
+  // The hull that answers `owner` and `journey` is the hull of these cells' positions.
+  claim @hull.points.size == @cells.size
+  claim every number, cell in @cells { @hull.points[number].direction == cell.position }
 
 pub data NoSites {}
 
@@ -126,7 +129,18 @@ pub fn Regions.borders(self, cell: Size) -> List<Border> {
 // Returns the number of the cell that a place is in. A place on a border or a corner belongs to the
 // lowest-numbered cell that meets there. That's judged after the place and the sites are rounded,
 // so either of two sites may get a place whose distances from them differ by less than 4e-15.
-pub fn Regions.owner(self, place: Direction) -> Size { @hull.nearest(place) }
+pub fn Regions.owner(self, place: Direction) -> Size {
+  claim result < @cells.size
+
+  // No cell's position is nearer, and those of all the earlier cells are farther.
+  claim if @hull.is_searchable(place) {
+    spec position = @cells[result].position
+    (every cell in @cells { not place.is_nearer_to(cell.position, position) })
+      and (every cell in @cells[..result] { place.is_nearer_to(position, cell.position) })
+  }
+
+  @hull.nearest(place)
+}
 
 // Returns the cells that a journey crosses, in order. It takes the shortest way from each waypoint
 // to the next. A cell that it only touches is left out, unless that cell owns a waypoint.

@@ -1,5 +1,7 @@
 // Which sites are joined on their convex hull, for any number of sites in any layout.
 
+part searchable
+
 import vectors { vec3 }
 import ./curve { Curve }
 import ./direction { Direction }
@@ -22,6 +24,8 @@ pub type Hull {
 // The points must all differ.
 pub fn Hull.new(take points: List<Point>) -> Hull {
   require points.size > 0
+
+  claim identical(result.points, points)
 
   curve = Curve.through(points)
   var hull = Hull { spokes: List.filled(points.size, List<Spoke>()), faces: [], points, curve }
@@ -97,14 +101,30 @@ fn point_off_circle(a: Point, b: Point, c: Point) -> Point {
 
 // Returns the site that's nearest to a place. Of several that are as near, it returns the first.
 pub fn Hull.nearest(self, place: Direction) -> Size {
+  claim result < @points.size
+  claim if @is_searchable(place) {
+    @is_nearest(place, result) and every earlier in 0..result { @is_nearer(place, result, earlier) }
+  }
+
   target = Target(place)
   (before, after) = @curve.sites_around(target.vector)
   var site = if @side(target, before, after) == :outside { after } else { before }
 
   // The hull is convex, so a site with no nearer neighbor is the nearest of all.
   loop {
+    invariant site < @points.size
+
     var best = site
-    for spoke in @spokes[site] {
+    for index, spoke in @spokes[site] {
+      invariant best < @points.size
+      invariant if @is_searchable(place) {
+        if best == site {
+          every passed in 0..index { not @is_nearer(place, @spokes[site][passed].neighbor, site) }
+        } else {
+          @is_nearer(place, best, site)
+        }
+      }
+
       if @side(target, best, spoke.neighbor) == :outside { best = spoke.neighbor }
     }
 
@@ -115,9 +135,29 @@ pub fn Hull.nearest(self, place: Direction) -> Size {
 
 // The sites that tie for nearest share a face or an edge of the hull, so spokes connect them all.
 fn Hull.first_tied_with(self, nearest: Size, target: Target) -> Size {
+  spec place = target.direction
+  spec is_sound = @are_shortcuts_right(target) and @is_nearest(place, nearest)
+
+  claim result == nearest or result < @points.size
+  claim if is_sound { @is_nearest(place, result) }
+  claim if is_sound and @are_connected(@nearest_sites(place)) {
+    every earlier in 0..result { not @is_nearest(place, earlier) }
+  }
+
   var first = nearest, tied = Set.of([nearest]), pending: List<Size> = [nearest]
   while pending.pop() is some(site) {
-    for Spoke { neighbor, .. } in @spokes[site] {
+    invariant tied.has(nearest)
+      and is_least(first, tied)
+      and every other in pending { tied.has(other) }
+    invariant if is_sound { @is_explored(place, tied, pending) }
+
+    for index, Spoke { neighbor, .. } in @spokes[site] {
+      invariant tied.has(nearest)
+        and is_least(first, tied)
+        and every other in pending { tied.has(other) }
+      invariant if is_sound { @is_explored(place, tied, pending + [site]) }
+      invariant if is_sound { @leads_to_no_more(place, tied, @spokes[site][..index]) }
+
       if not tied.has(neighbor) and @side(target, site, neighbor) == :on {
         first = min(first, neighbor)
         tied.add(neighbor)
@@ -126,9 +166,19 @@ fn Hull.first_tied_with(self, nearest: Size, target: Target) -> Size {
     }
   }
 
+  proof if is_sound and @are_connected(@nearest_sites(place)) {
+    closed_set_has_all(self, @nearest_sites(place), nearest, tied)
+  }
+
   first
 }
 
 fn Hull.side(self, target: Target, site: Size, rival: Size) -> point.Side {
+  claim site < @points.size and rival < @points.size
+  claim if @are_shortcuts_right(target) {
+    (result == :inside) == @is_nearer(target.direction, site, rival)
+      and (result == :outside) == @is_nearer(target.direction, rival, site)
+  }
+
   target.side_of_border(@points[site], @points[rival])
 }

@@ -1,4 +1,5 @@
 import random
+import /tests/layouts { Layout, awkward_place, divide_among }
 
 fn at(latitude: F64, longitude: F64) -> Point { Point(Direction.from_degrees(latitude, longitude)) }
 
@@ -45,6 +46,17 @@ test "sites on one circle have a hull, with or without one more that's off it" {
 }
 
 // Only whole numbers can tell a tie from a near miss, so the search here uses nothing else.
+fn expect_first_nearest(hull: Hull, place: Direction) {
+  target = place.exact().vector
+  sites = hull.points.map(site => site.direction.exact())
+  var best = 0
+  for index, site in sites {
+    if target.dot(sites[best].chord_to(site)).sign() > 0 { best = index }
+  }
+
+  expect hull.nearest(place) == best
+}
+
 test "the walk finds the first of the nearest sites" (seed: u32) {
   var rng = random.new(seed), grid = List<Point>()
   for row in -2..=2 {
@@ -52,14 +64,28 @@ test "the walk finds the first of the nearest sites" (seed: u32) {
   }
 
   hull = Hull(rng.sample(grid, 1 + rng.below(grid.size)))
-  places = hull.points.map(site => site.direction.exact())
   for _ in 0..20 {
-    target = Direction.from_degrees(F64(rng.between(-6, 6) * 15), F64(rng.below(8) * 45))
-    var best = 0
-    for site, place in places {
-      if target.exact().vector.dot(places[best].chord_to(place)).sign() > 0 { best = site }
-    }
-
-    expect hull.nearest(target) == best
+    place = Direction.from_degrees(F64(rng.between(-6, 6) * 15), F64(rng.below(8) * 45))
+    expect_first_nearest(hull, place)
   }
+}
+
+test "every layout has a true hull, which gives exact owners" (layout: Layout, seed: u32) {
+  var rng = random.new(seed)
+  regions = layout.regions(edit rng)
+  hull = Hull(regions.cells.map(cell => Point(cell.position)))
+  if hull.points.size > 2 { expect_empty_circles(hull) }
+  for _ in 0..20 { expect_first_nearest(hull, awkward_place(regions, edit rng)) }
+}
+
+fn expect_searchable(hull: Hull, place: Direction) {
+  tested claim hull.is_searchable(place)
+}
+
+// The claim compares every two sites, so these layouts are smaller.
+test "every layout is searchable, as the proof of `nearest` assumes" (layout: Layout, seed: u32) {
+  var rng = random.new(seed)
+  regions = divide_among(layout.positions(1 + rng.below(14), edit rng))
+  hull = Hull(regions.cells.map(cell => Point(cell.position)))
+  for _ in 0..3 { expect_searchable(hull, awkward_place(regions, edit rng)) }
 }

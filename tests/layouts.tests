@@ -101,6 +101,14 @@ pub fn among(regions: Regions<Int>, edit rng: Rng) -> Direction {
   }
 }
 
+// Returns a place like those of `among`, or else one that's on a border or a corner but for
+// rounding.
+pub fn awkward_place(regions: Regions<Int>, edit rng: Rng) -> Direction {
+  borders = regions.borders(rng.below(regions.cells.size))
+  if borders.is_empty() or rng.chance(0.4) { return among(regions, edit rng) }
+  borders[rng.below(borders.size)].point_at(if rng.chance(0.5) { 0.0 } else { rng.float() })
+}
+
 // Returns the distance from a place to the nearest cell's position, by trying them all.
 pub fn nearest_distance(regions: Regions<Int>, place: Direction) -> F64 {
   var least = F64.infinity()
