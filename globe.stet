@@ -84,6 +84,44 @@ pub fn divide<Label: Owned + Copy>(sites: [Site<Label>]) -> Regions<Label> fails
     }
   }
 
+  // Each cell has a site, and is where the first of them is.
+  claim if succeeds {
+    every number, cell in result.cells {
+      any first in 0..sites.size {
+        result.cell_of_site[first] == number
+          and not result.cell_of_site[..first].has(number)
+          and cell.position == sites[first].position
+      }
+    }
+  }
+
+  // Cells are in the order of their first sites.
+  claim if succeeds {
+    every index, number in result.cell_of_site {
+      number == 0 or result.cell_of_site[..index].has(number - 1)
+    }
+  }
+
+  // Sites at the very same place share a cell.
+  claim if succeeds {
+    every index, number in result.cell_of_site {
+      every earlier in 0..index {
+        if sites[earlier].position == sites[index].position {
+          result.cell_of_site[earlier] == number
+        }
+      }
+    }
+  }
+
+  // No site coincides with a cell that comes before its own.
+  claim if succeeds {
+    every index, number in result.cell_of_site {
+      every earlier in 0..number {
+        not coincidence.is_surely_coincident(result.cells[earlier].position, sites[index].position)
+      }
+    }
+  }
+
   // A cell has the labels of just its own sites, in order.
   claim if succeeds {
     every number, cell in result.cells {

@@ -59,6 +59,9 @@ pub fn Angle.is_vertical(self) -> Bool { @quarters % 2 == 1 and @half_tangent ==
 
 // Returns the cosine and the sine, each within 5e-16.
 pub fn Angle.rounded(self) -> Vec2<F64> {
+  claim result.x.abs() <= 1.0001 and result.y.abs() <= 1.0001
+  claim (result.x * result.x + result.y * result.y - 1.0).abs() <= 3e-15
+
   tangent = @tangent()
   radius = 1.0 + tangent * tangent
   cos = (1.0 - tangent * tangent) / radius

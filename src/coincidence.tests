@@ -35,3 +35,28 @@ test "the grid finds what a search of every leader does" (seed: u32) {
     if expected is none { leaders.push(positions[site]) }
   }
 }
+
+fn expect_surely_coincident(a: Direction, b: Direction) {
+  tested claim is_surely_coincident(a, b) == (a.distance_to(b) <= 1e-12)
+}
+
+// The claims of `group` rely on this. A gap along one axis is the hardest case.
+test "places that coincide are close on each axis" (seed: u32) {
+  var rng = random.new(seed)
+  turn = rng.float() * 7.0
+  (cos, sin, gap) = (turn.cos(), turn.sin(), 1e-12 * (0.995 + 0.01 * rng.float()))
+  for (center, step) in [
+    (vec3(0.0, cos, sin), vec3(gap, 0.0, 0.0)),
+    (vec3(cos, 0.0, sin), vec3(0.0, gap, 0.0)),
+    (vec3(cos, sin, 0.0), vec3(0.0, 0.0, gap)),
+  ] {
+    expect_surely_coincident(direction.toward(center), direction.toward(center + step))
+  }
+}
+
+test "sites that barely coincide are found across a cube's wall" {
+  (wall, sign) = (cube_width / 2.0, each(1.0, -1.0))
+  leader = Direction.from_vector(1.0, wall + sign * 0.002e-12, 0.0)
+  expect group([leader, Direction.from_vector(1.0, wall - sign * 0.997e-12, 0.0)]).of_site == [0, 0]
+  expect group([leader, Direction.from_vector(1.0, wall - sign * 0.999e-12, 0.0)]).of_site == [0, 1]
+}

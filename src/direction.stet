@@ -67,6 +67,9 @@ pub fn Direction.longitude(self) -> F64 { @east.degrees() }
 
 // Returns the unit vector.
 pub fn Direction.vector(self) -> Vec3<F64> {
+  claim result.x.abs() <= 1.001 and result.y.abs() <= 1.001 and result.z.abs() <= 1.001
+  claim (result.dot(result) - 1.0).abs() <= 1e-14
+
   north = @north.rounded()
   east = @east.rounded()
   vec3(north.x * east.x, north.x * east.y, north.y)
@@ -139,7 +142,26 @@ fn product(a: i128, b: i128) -> Integer { Integer.from_i128(a).mul(Integer.from_
 
 // Returns the great-circle distance in radians, from 0 to pi.
 pub fn Direction.distance_to(self, other: Direction) -> F64 {
+  claim never panics
+
   angle_between(@vector(), other.vector())
+}
+
+internal proof fn no_distance_to_itself(place: Direction) {
+  claim place.distance_to(place) == 0.0
+
+  spec vector = place.vector()
+  prove vector.cross(vector).length() == 0.0
+  no_angle_without_rise(vector.cross(vector).length(), vector.dot(vector))
+}
+
+proof fn no_angle_without_rise(rise: F64, run: F64) {
+  require rise == 0.0, 0.5 < run < 2.0
+  claim rise.atan2(run) == 0.0
+
+  prove 0.0.atan2(run) == 0.0
+  prove (-0.0).atan2(run) == 0.0
+  prove identical(rise, 0.0) or identical(rise, -0.0)
 }
 
 // Unlike an arc cosine, this stays accurate near 0 and pi.
