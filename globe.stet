@@ -61,6 +61,16 @@ pub type Regions<Label: Owned + Copy> {
       other != number and other < @cells.size and @cells[other].neighbors.has(number)
     }
   }
+  // Neighbors are in order, and a cell has at least two unless there aren't that many others.
+  claim every cell in @cells {
+    cell.neighbors.is_sorted() and cell.neighbors.size >= min(2, @cells.size - 1)
+  }
+  // Two cells are neighbors just when the first has a border with the second.
+  claim every number, cell in @cells {
+    if @outlines.cells_across(@hull, number) returns across {
+      every later in number + 1..@cells.size { cell.neighbors.has(later) == across.has(later) }
+    }
+  }
   // The hull that answers `owner` and `journey` is the hull of these cells' positions.
   claim @hull.points.size == @cells.size
   claim every number, cell in @cells { @hull.points[number].direction == cell.position }
@@ -141,6 +151,10 @@ pub fn divide<Label: Owned + Copy>(sites: [Site<Label>]) -> Regions<Label> fails
     outlines.cells_across(hull, number)
   }))
 
+  if adjacent.any(list => list.size < min(2, adjacent.size - 1)) {
+    panic("a cell is too wide to lose its borders to rounding")
+  }
+
   members = groups.members()
   cells = List.filled_by(groups.leaders.size, number => {
     corners = outlines.corners_of(hull, number)
@@ -160,6 +174,10 @@ pub fn divide<Label: Owned + Copy>(sites: [Site<Label>]) -> Regions<Label> fails
 // ends at the next. A lone cell has none, and two cells have one each, which is a whole circle.
 pub fn Regions.borders(self, cell: Size) -> List<Border> {
   require cell < @cells.size
+
+  claim every later in cell + 1..@cells.size {
+    @cells[cell].neighbors.has(later) == result.any(border => border.neighbor == later)
+  }
 
   @outlines.borders(@hull, cell)
 }

@@ -5,6 +5,7 @@
 pub fn from_borders(across: [List<Size>]) -> List<List<Size>> {
   claim result.size == across.size
   claim are_mutual(result)
+  claim every list in result { list.is_sorted() }
   claim every low in 0..across.size {
     every high in low + 1..across.size { result[low].has(high) == across[low].has(high) }
   }

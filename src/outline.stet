@@ -111,10 +111,14 @@ pub fn Outlines.corners_of(self, hull: Hull, cell: Size) -> List<Direction> {
 }
 
 pub fn Outlines.borders(self, hull: Hull, cell: Size) -> List<Border> {
-  if hull.points.size == 2 { return [whole_circle(hull, cell)] }
+  claim result.map(border => border.neighbor) == @cells_across(hull, cell)
+
+  across = @cells_across(hull, cell)
+  if hull.points.size == 2 {
+    return across.map(neighbor => whole_circle(hull, cell, neighbor))
+  }
 
   corners = @corners_of(hull, cell)
-  across = @cells_across(hull, cell)
   List.filled_by(across.size, index => {
     (start, end) = (corners[index], corners[(index + 1) % corners.size])
     axis = axis_between(hull, cell, across[index])
@@ -122,11 +126,10 @@ pub fn Outlines.borders(self, hull: Hull, cell: Size) -> List<Border> {
   })
 }
 
-fn whole_circle(hull: Hull, cell: Size) -> Border {
+fn whole_circle(hull: Hull, cell: Size, neighbor: Size) -> Border {
   // Both cells start their border at the same place.
   across = axis_between(hull, 0, 1).vector().unit_perpendicular() else panic("an axis has length 1")
   start = direction.toward(across)
-  neighbor = 1 - cell
   Border { neighbor, start, end: start, axis: axis_between(hull, cell, neighbor), length: tau }
 }
 

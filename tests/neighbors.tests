@@ -1,3 +1,4 @@
+import globe { Direction }
 import random
 import vectors { vec3 }
 import ./layouts { Layout, at, divide_among, octahedron, toward }
@@ -54,4 +55,18 @@ test "a cell's neighbors are the cells across its borders" (layout: Layout, seed
     expect cell.neighbors == regions.borders(number).map(border => border.neighbor).sorted()
     expect cell.neighbors.all(other => regions.cells[other].neighbors.has(number))
   }
+}
+
+// This is Euler's formula, which a pair too few or too many would break.
+test "cells and corners outnumber the pairs of neighbors by two" (layout: Layout, seed: u32) {
+  var rng = random.new(seed)
+  cells = layout.regions(edit rng).cells
+  if cells.size < 3 { return }
+
+  var corners = List<Direction>()
+  for cell in cells {
+    for corner in cell.corners { _ = corners.push_unique(corner) }
+  }
+
+  expect cells.size + corners.size == cells.sum(cell => cell.neighbors.size) / 2 + 2
 }
