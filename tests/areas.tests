@@ -30,6 +30,19 @@ test "a small cell's area keeps its precision" {
   expect (regions.cells[4].area / expected).is_near(1.0, 1e-5)
 }
 
+test "a square cell of any size has the area that trigonometry gives" {
+  degrees = each(80.0, 70.0, 10.0, 1.0, 0.1, 0.01, 1e-3)
+  regions = divide_among([
+    at(0.0, 0.0),
+    at(degrees, 0.0),
+    at(-degrees, 0.0),
+    at(0.0, degrees),
+    at(0.0, -degrees),
+  ])
+  expected = 4.0 * (degrees / 2.0).to_radians().sin().powi(2).asin()
+  expect (regions.cells[0].area / expected).is_near(1.0, 1e-12)
+}
+
 test "areas are positive, and add up to the sphere" (layout: Layout, seed: u32) {
   var rng = random.new(seed)
   areas = layout.regions(edit rng).cells.map(cell => cell.area)

@@ -46,6 +46,14 @@ test "a journey through a corner leaves out the cells that it only touches" {
   expect cells_along(regions, [at(10.0, 92.0), at(10.0, 272.0)]) == [3, 9]
 }
 
+// The route cuts across the tip of a cell at the pole, for twice its distance from the pole.
+test "a journey lists a cell once it's in it for more than 1e-14" {
+  regions = divide_among(List.filled_by(4, index => at(0.0, F64(index * 90))))
+  length = each(0.9e-14, 1.1e-14)
+  waypoints = [1.0, -1.0].map(x => Direction.from_vector(x, length / 2.0, 1.0))
+  expect cells_along(regions, waypoints).has(1) == (length > 1e-14)
+}
+
 test "a journey along a border is in the cell that owns the border" {
   north = [at(20.0, 0.0), at(20.0, 40.0), at(20.0, 80.0)]
   south = [at(-20.0, 0.0), at(-20.0, 40.0), at(-20.0, 80.0)]

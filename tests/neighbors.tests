@@ -48,6 +48,16 @@ test "a dodecahedron's vertices have three neighbors, though their coordinates a
   expect regions.cells.all(cell => cell.neighbors.size == 3)
 }
 
+// Four sites on the equator meet at the poles. Lifting two opposite ones gives them a border at the
+// north pole, and the others one at the south pole, each twice as long as the lift.
+test "a border makes neighbors once it's longer than 1e-14" {
+  length = each(0.0, 0.9e-14, 1.1e-14, 1e-9)
+  lift = (length / 2.0).to_degrees()
+  regions = divide_among([at(lift, 0.0), at(0.0, 90.0), at(lift, 180.0), at(0.0, -90.0)])
+  expect regions.cells[0].neighbors.has(2) == (length > 1e-14)
+  expect regions.cells[1].neighbors.has(3) == (length > 1e-14)
+}
+
 test "a cell's neighbors are the cells across its borders" (layout: Layout, seed: u32) {
   var rng = random.new(seed)
   regions = layout.regions(edit rng)
