@@ -217,5 +217,24 @@ pub fn Regions.journey(self, waypoints: [Direction]) -> List<Leg> fails Opposite
     result[result.size - 1].exit == last and result[result.size - 1].cell == @owner(last)
   }
 
+  claim if succeeds {
+    every leg in result { leg.cell < @cells.size }
+  }
+
+  // Distances never run backwards, and end at the length of the whole route.
+  claim if succeeds { journey.runs_forward(result) }
+  claim if succeeds and result.last() is some(last) {
+    last.exit_distance == journey.distance_along(waypoints, waypoints.size - 1)
+  }
+
+  // When it has gone as far as a waypoint, it's in the cell that owns that waypoint.
+  claim if succeeds {
+    every index, waypoint in waypoints {
+      if @owner(waypoint) returns cell {
+        journey.is_in_at(result, cell, journey.distance_along(waypoints, index))
+      }
+    }
+  }
+
   journey.legs(@hull, waypoints)
 }

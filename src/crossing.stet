@@ -15,6 +15,8 @@ pub data Passage { cell: Size, exit: Direction }
 // The ends can't be opposite. Where the arc meets a corner, or starts on a border, some passages
 // may have no length.
 pub fn passages(hull: Hull, start: Direction, end: Direction) -> List<Passage> {
+  claim every passage in result { passage.cell < hull.points.size }
+
   arc = Arc { start: start.exact().vector, end: end.exact().vector }
   var found = List<Passage>(), cell = hull.nearest(start)
 

@@ -46,6 +46,22 @@ pub fn legs(hull: Hull, waypoints: [Direction]) -> List<Leg> fails OppositeWaypo
     result[result.size - 1].exit == last and result[result.size - 1].cell == hull.nearest(last)
   }
 
+  claim if succeeds {
+    runs_forward(result) and every leg in result { leg.cell < hull.points.size }
+  }
+
+  claim if succeeds and result.last() is some(last) {
+    last.exit_distance == distance_along(waypoints, waypoints.size - 1)
+  }
+
+  claim if succeeds {
+    every index, waypoint in waypoints {
+      if hull.nearest(waypoint) returns cell {
+        is_in_at(result, cell, distance_along(waypoints, index))
+      }
+    }
+  }
+
   for index in 0..waypoints.size - 1 {
     if are_opposite(waypoints[index], waypoints[index + 1]) { fail OppositeWaypoints { index } }
   }
@@ -54,6 +70,14 @@ pub fn legs(hull: Hull, waypoints: [Direction]) -> List<Leg> fails OppositeWaypo
   var trail = Trail.starting(hull.nearest(start), start)
   for index in 1..waypoints.size {
     invariant trail.legs[0].entry == start and trail.legs[0].cell == hull.nearest(start)
+    invariant trail.last().exit == waypoints[index - 1]
+    invariant identical(trail.last().exit_distance, distance_along(waypoints, index - 1))
+    invariant every leg in trail.legs { leg.cell < hull.points.size }
+    invariant every passed in 0..index {
+      if hull.nearest(waypoints[passed]) returns cell {
+        is_in_at(trail.legs, cell, distance_along(waypoints, passed))
+      }
+    }
 
     trail.travel(hull, waypoints[index])
   }
@@ -74,9 +98,40 @@ pub spec fn is_unbroken(legs: [Leg]) -> Bool {
   }
 }
 
+// Distances start at 0, and no leg ends before it starts.
+pub spec fn runs_forward(legs: [Leg]) -> Bool {
+  (legs.is_empty() or legs[0].entry_distance == 0.0)
+    and every leg in legs { 0.0 <= leg.entry_distance <= leg.exit_distance }
+}
+
+// Returns the length of the route from the first waypoint to the one at this index.
+pub spec fn distance_along(waypoints: [Direction], index: Int) -> F64 {
+  if index <= 0 or index >= waypoints.size { return 0.0 }
+  distance_along(waypoints, index - 1) + waypoints[index - 1].distance_to(waypoints[index])
+}
+
+// Whether the journey is in this cell when it has gone this far.
+pub spec fn is_in_at(legs: [Leg], cell: Size, distance: F64) -> Bool {
+  any leg in legs {
+    leg.cell == cell and leg.entry_distance <= distance <= leg.exit_distance
+  }
+}
+
+// Whether the later legs keep all of the earlier ones, though they may go on in the same cell.
+spec fn continues(later: [Leg], earlier: [Leg]) -> Bool {
+  earlier.size <= later.size and every index, leg in earlier {
+    later[index].cell == leg.cell
+      and later[index].entry_distance == leg.entry_distance
+      and later[index].exit_distance >= leg.exit_distance
+  }
+}
+
+// The prover can't follow the arc tangent in `distance_to`, so its sign is checked at run time.
+type Length = F64 where it >= 0.0
+
 // A journey so far.
 type Trail { legs: List<Leg> }
-  claim @legs.size > 0 and is_unbroken(@legs)
+  claim @legs.size > 0 and is_unbroken(@legs) and runs_forward(@legs)
 
 fn Trail.starting(cell: Size, start: Direction) -> Trail {
   Trail { legs: [Leg { cell, entry: start, exit: start, entry_distance: 0.0, exit_distance: 0.0 }] }
@@ -88,24 +143,41 @@ fn Trail.last(self) -> Leg { @legs[@legs.size - 1] }
 fn Trail.travel(edit self, hull: Hull, end: Direction) {
   claim @legs[0].entry == old @legs[0].entry and @legs[0].cell == old @legs[0].cell
   claim @last().exit == end and @last().cell == hull.nearest(end)
+  claim identical(
+    @last().exit_distance,
+    (old self).last().exit_distance + (old self).last().exit.distance_to(end),
+  )
+  claim continues(@legs, old @legs)
+  claim every index in old @legs.size..@legs.size { @legs[index].cell < hull.points.size }
 
   Leg { exit: start, exit_distance: traveled, .. } = @last()
-  length = start.distance_to(end)
+  length: Length = start.distance_to(end)
   var reached = 0.0
   for passage in crossing.passages(hull, start, end) {
+    invariant 0.0 <= reached <= length
+    invariant @last().exit_distance <= traveled + reached
+    invariant continues(@legs, old @legs)
+    invariant every index in old @legs.size..@legs.size { @legs[index].cell < hull.points.size }
+
     // Rounding can put a crossing just past the end. A cell that's only touched is left out.
     distance = min(start.distance_to(passage.exit), length)
     if distance - reached > negligible_length {
+      proof is_between(reached, start.distance_to(passage.exit), length)
+      proof still_in_order(traveled, reached, distance)
       @advance(passage.cell, passage.exit, traveled + distance)
       reached = distance
     }
   }
 
+  proof still_in_order(traveled, reached, length)
   @advance(hull.nearest(end), end, traveled + length)
 }
 
 // Records that the way from the trail's end to `exit` is in this cell.
 fn Trail.advance(edit self, cell: Size, exit: Direction, exit_distance: F64) {
+  proved require exit_distance >= @last().exit_distance
+  claim continues(@legs, old @legs) and identical(@last().exit_distance, exit_distance)
+
   last = @last()
   if cell == last.cell {
     @legs[@legs.size - 1] = Leg { ..last, exit, exit_distance }
@@ -118,4 +190,14 @@ fn Trail.advance(edit self, cell: Size, exit: Direction, exit_distance: F64) {
       exit_distance,
     })
   }
+}
+
+proof fn still_in_order(traveled: F64, near: F64, far: F64) {
+  require traveled >= 0.0, 0.0 <= near <= far
+  claim traveled + near <= traveled + far
+}
+
+proof fn is_between(reached: F64, exit: F64, length: F64) {
+  require 0.0 <= reached <= length, min(exit, length) - reached > negligible_length
+  claim reached <= min(exit, length) <= length
 }
