@@ -1,7 +1,7 @@
 import globe { Direction, OppositeWaypoints, Regions }
 import math { pi }
 import random
-import ./layouts { Layout, among, at, divide_among, is_within, octahedron, toward }
+import ./layouts { Layout, among, at, awkward_place, divide_among, is_within, octahedron, toward }
 
 fn cells_along(regions: Regions<Int>, waypoints: [Direction]) -> List<Size> {
   regions.journey(waypoints).map(leg => leg.cell)
@@ -74,31 +74,76 @@ test "a journey doesn't miss a cell that's a millimeter wide" {
 }
 
 // A cell is convex, so a leg that enters and leaves within it stays within it.
+fn expect_legs_on_route(regions: Regions<Int>, start: Direction, end: Direction) {
+  length = start.distance_to(end)
+  if length >= pi - 1e-12 {
+    expect regions.journey([start, end]) fails OppositeWaypoints { index: 0 }
+    return
+  }
+
+  legs = regions.journey([start, end])
+  last = legs[legs.size - 1]
+  expect legs[0].cell == regions.owner(start) and last.cell == regions.owner(end)
+  expect legs[0].entry == start and last.exit == end and last.exit_distance == length
+  expect Set.of(legs.map(leg => leg.cell)).size == legs.size
+  for index, leg in legs {
+    expect leg.length() > 0.0 or (leg.length() == 0.0 and (index == 0 or index == legs.size - 1))
+    expect is_within(regions, leg.cell, leg.entry, 3e-14)
+    expect is_within(regions, leg.cell, leg.exit, 3e-14)
+    expect leg.exit.distance_to(start).is_near(leg.exit_distance, 2e-15)
+    expect leg.exit.distance_to(end).is_near(length - leg.exit_distance, 2e-15)
+    expect leg.exit.vector().dot(start.vector().cross(end.vector())).abs() < 2e-15
+  }
+}
+
 test "each leg is on the route and in its cell" (layout: Layout, seed: u32) {
   var rng = random.new(seed)
   regions = layout.regions(edit rng)
   for _ in 0..8 {
-    (start, end) = (among(regions, edit rng), among(regions, edit rng))
-    length = start.distance_to(end)
-    if length >= pi - 1e-12 {
-      expect regions.journey([start, end]) fails OppositeWaypoints { index: 0 }
-      continue
+    expect_legs_on_route(regions, among(regions, edit rng), among(regions, edit rng))
+  }
+}
+
+test "a journey may start or end on a border or a corner, or follow one" (
+  layout: Layout,
+  seed: u32,
+) {
+  var rng = random.new(seed)
+  regions = layout.regions(edit rng)
+  for _ in 0..4 {
+    expect_legs_on_route(
+      regions,
+      awkward_place(regions, edit rng),
+      awkward_place(regions, edit rng),
+    )
+  }
+
+  for border in regions.borders(rng.below(regions.cells.size)).first_items(3) {
+    expect_legs_on_route(regions, border.start, border.end)
+  }
+}
+
+test "a journey is its stages, joined where they stay in a cell" (layout: Layout, seed: u32) {
+  var rng = random.new(seed)
+  regions = layout.regions(edit rng)
+  stops = List.filled_by(3, _ => awkward_place(regions, edit rng))
+  waypoints = List.filled_by(5, _ => stops[rng.below(3)])
+  legs = regions.journey(waypoints) catch opposite {
+    expect waypoints[opposite.index].distance_to(waypoints[opposite.index + 1]) >= pi - 1e-12
+    return
+  }
+
+  var exits = List<(Size, Direction, F64)>(), traveled = 0.0
+  for index in 1..waypoints.size {
+    for leg in regions.journey(waypoints[index - 1..=index]) {
+      if exits.last() is some((cell, _, _)) and cell == leg.cell { _ = exits.pop() }
+      exits.push((leg.cell, leg.exit, traveled + leg.exit_distance))
     }
 
-    legs = regions.journey([start, end])
-    last = legs[legs.size - 1]
-    expect legs[0].cell == regions.owner(start) and last.cell == regions.owner(end)
-    expect legs[0].entry == start and last.exit == end and last.exit_distance == length
-    expect Set.of(legs.map(leg => leg.cell)).size == legs.size
-    for index, leg in legs {
-      expect leg.length() > 0.0 or (leg.length() == 0.0 and (index == 0 or index == legs.size - 1))
-      expect is_within(regions, leg.cell, leg.entry, 3e-14)
-      expect is_within(regions, leg.cell, leg.exit, 3e-14)
-      expect leg.exit.distance_to(start).is_near(leg.exit_distance, 2e-15)
-      expect leg.exit.distance_to(end).is_near(length - leg.exit_distance, 2e-15)
-      expect leg.exit.vector().dot(start.vector().cross(end.vector())).abs() < 2e-15
-    }
+    traveled += waypoints[index - 1].distance_to(waypoints[index])
   }
+
+  expect legs.map(leg => (leg.cell, leg.exit, leg.exit_distance)) == exits
 }
 
 test "places along a winding journey are owned by their leg's cell" (seed: u32) {
