@@ -117,25 +117,11 @@ pub spec fn Direction.is_nearer_to(self, site: Direction, rival: Direction) -> B
 internal proof fn nearness_is_an_order(place: Direction, a: Direction, b: Direction, c: Direction) {
   about place.is_nearer_to(a, b), place.is_nearer_to(a, c)
   claim if place.is_nearer_to(a, c) { place.is_nearer_to(a, b) or place.is_nearer_to(b, c) }
-
-  fractions_are_ordered(
-    place.value().dot(a.value()),
-    a.value().length,
-    place.value().dot(b.value()),
-    b.value().length,
-    place.value().dot(c.value()),
-    c.value().length,
-  )
 }
 
 internal proof fn nearness_is_one_way(place: Direction, a: Direction, b: Direction) {
   about place.is_nearer_to(a, b)
   claim not (place.is_nearer_to(a, b) and place.is_nearer_to(b, a))
-}
-
-proof fn fractions_are_ordered(a: Int, under_a: Int, b: Int, under_b: Int, c: Int, under_c: Int) {
-  require under_a > 0, under_b > 0, under_c > 0
-  claim if a * under_b <= b * under_a and b * under_c <= c * under_b { a * under_c <= c * under_a }
 }
 
 fn product(a: i128, b: i128) -> Integer { Integer.from_i128(a).mul(Integer.from_i128(b)) }

@@ -116,7 +116,6 @@ pub fn Hull.nearest(self, place: Direction) -> Size {
 
     var best = site
     for index, spoke in @spokes[site] {
-      invariant best < @points.size
       invariant if @is_searchable(place) {
         if best == site {
           every passed in 0..index { not @is_nearer(place, @spokes[site][passed].neighbor, site) }

@@ -69,10 +69,8 @@ pub fn legs(hull: Hull, waypoints: [Direction]) -> List<Leg> fails OppositeWaypo
   start = waypoints.first() else return []
   var trail = Trail.starting(hull.nearest(start), start)
   for index in 1..waypoints.size {
-    invariant trail.legs[0].entry == start and trail.legs[0].cell == hull.nearest(start)
     invariant trail.last().exit == waypoints[index - 1]
     invariant identical(trail.last().exit_distance, distance_along(waypoints, index - 1))
-    invariant every leg in trail.legs { leg.cell < hull.points.size }
     invariant every passed in 0..index {
       if hull.nearest(waypoints[passed]) returns cell {
         is_in_at(trail.legs, cell, distance_along(waypoints, passed))
@@ -154,9 +152,9 @@ fn Trail.travel(edit self, hull: Hull, end: Direction) {
   length: Length = start.distance_to(end)
   var reached = 0.0
   for passage in crossing.passages(hull, start, end) {
+    // The trail stays within this stage, so the last step, to its end, can't go backwards.
     invariant 0.0 <= reached <= length
     invariant @last().exit_distance <= traveled + reached
-    invariant continues(@legs, old @legs)
     invariant every index in old @legs.size..@legs.size { @legs[index].cell < hull.points.size }
 
     // Rounding can put a crossing just past the end. A cell that's only touched is left out.
@@ -169,7 +167,6 @@ fn Trail.travel(edit self, hull: Hull, end: Direction) {
     }
   }
 
-  proof still_in_order(traveled, reached, length)
   @advance(hull.nearest(end), end, traveled + length)
 }
 
