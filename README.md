@@ -33,7 +33,7 @@ Latitudes and longitudes are in degrees. Lengths are in radians and areas in ste
 | `Direction.from_degrees(latitude, longitude)`, `Direction.from_vector(x, y, z)` | A place, with `latitude()`, `longitude()`, `vector()` and `distance_to(other)`. It fails for a number that isn't finite, a latitude beyond ±90 or a zero vector. |
 | `divide(sites)` | The regions. Labels can be of any type. It fails only if there are no sites. |
 | `regions.cells` | Each cell's `position`, `labels`, `corners`, `neighbors` and `area`, in the order of the sites. |
-| `regions.cell_of_site` | Each site's cell number. Sites within 1e-12 radians share a cell, so this can differ from the site's index. |
+| `regions.cell_of_site` | Each site's cell number. A site joins the earliest cell whose position is within 1e-12 radians, so this can differ from the site's index. |
 | `regions.borders(cell)` | Its arcs, counterclockwise, each with a `neighbor`, `start`, `end`, `axis` and `length`. To draw one, sample `point_at(fraction)`. |
 | `regions.owner(place)` | The cell whose position is nearest. A place that's exactly on a border, [once it and the sites are rounded](#ties), goes to the lowest number. |
 | `regions.journey(waypoints)` | A leg for each cell crossed, with its `cell`, `entry`, `exit`, `entry_distance`, `exit_distance` and `length()`. It takes the shortest way between waypoints, and fails if two in a row are opposite. |
@@ -51,12 +51,43 @@ A tie is judged after places are rounded, so most places that are halfway on pap
 Rounding does keep a tie on the equator or the prime meridian between sites that mirror each other across it, and at a pole among sites of one latitude. Those go to the lowest number.
 
 ## What's proved
-These hold for every call that returns. Those about `divide` and `journey` are checked with Int and Text labels.
-- Neighbor lists are mutual, and no cell is its own neighbor.
-- Every site is in exactly one cell, which holds its label and whose position is within 1e-12 radians of it, as `distance_to` measures.
-- A journey starts at its first waypoint, in the cell that `owner` gives for it, and ends likewise at its last. Each leg starts just where the one before it ended, and is in a different cell from that one.
-- Coordinates, lists of sites and journeys are refused for just the reasons above.
+These hold for every call that returns. Those about regions are checked with Int and Text labels. Radians here are what `distance_to` measures, and its accuracy is only tested.
+
+**Sites and cells**
+- Every site is in exactly one cell, which holds its label and whose position is within 1e-12 radians of it.
+- Every cell has a site, and is where the first of them is. Cells are in the order of those sites.
+- Sites at the very same place share a cell.
+- No site passes over an earlier cell that's within 1e-12 radians of it, if their unit vectors also differ by at most 1.005e-12 on each axis. That they always do is only tested.
+
+**Neighbors**
+- Neighbor lists are mutual and in order, and no cell is its own neighbor.
+- Two cells are neighbors just when the lower-numbered one's `borders` has the other. That the borders are the right ones, and that the other cell lists the same one, is only tested.
+
+**Owners**
+- `owner` gives a cell that exists.
+- It gives the cell whose position is exactly the nearest after rounding, and the first of a tie, provided that two things hold, which are only tested. One is that the hull was built right, so that its edges lead from any site to a nearer one, and join those that tie. The other is that a comparison in floats is right whenever it clears its rounding margin. The search itself, and the comparison in whole numbers that settles close calls, are proved.
+
+**Journeys**
+- A journey starts at its first waypoint, in the cell that `owner` gives for it, and ends likewise at its last. When it has gone as far as any other waypoint, it's in the cell that `owner` gives for that one.
+- Each leg starts just where the one before it ended, and is in a different cell from that one. Every leg's cell exists.
+- Distances start at 0, never run backwards, and end at the sum of the distances between the waypoints.
+- Which cells it crosses between two waypoints, and where, is only tested.
+
+**Inputs**
+- Coordinates, lists of sites and journeys are refused for just the reasons above. Waypoints count as opposite within 1e-12 radians.
 - The points that the exact decisions are made on lie exactly on the sphere.
 
+## What's checked at run time
+Each of these is checked on every call, and panics if it fails.
+- Every cell has at least two neighbors, unless there aren't that many other cells.
+- The distance from a waypoint to the next isn't negative. The proof that distances never run backwards starts from that.
+- A cell number and `point_at`'s fraction are in range, and a few internal assumptions hold.
+
 ## What's only tested
-The geometry is tested and not proved: that `owner` finds the nearest site and breaks ties as above, that the neighbors, corners, borders and areas are the right ones, that the areas add up, that coincident sites are always found, that a journey's legs are in the right cells, and that no call panics or runs forever. The tests compare with a search of every site, on generated layouts that include clusters, grids, circles and repeats. A few internal assumptions, and the ranges of a cell number and of `point_at`'s fraction, are checked at run time, and panic if they fail.
+The rest of the geometry is tested and not proved, and so is that no call panics or runs forever. Most of the tests run on generated layouts that include clusters, grids, circles and repeats.
+- **The hull** has no site inside any face's circle, and `owner` agrees with an exact search of every site, on borders and corners too.
+- **The shortcuts in floats** are measured against whole numbers. Their error has to stay within a fifth of the margin that they allow for it.
+- **Corners and borders** are where the nearest site changes, and fit Euler's formula. `point_at` moves evenly along a border.
+- **Areas** match their borders and known shapes, and add up to the sphere.
+- **A journey's legs** are on its route and in their cells.
+- **The figures above** for rounding and ties, and the 1e-14 radians up to which a border or a leg is left out.

@@ -25,7 +25,7 @@ pub type Border = outline.Border
 pub type Leg = journey.Leg
 pub type OppositeWaypoints = journey.OppositeWaypoints
 
-// Sites that are no more than this many radians apart share a cell.
+// A site joins the earliest cell whose position is no more than this many radians away.
 pub const coincidence_tolerance = coincidence.tolerance
 
 // A label can be any value of yours, and needn't be unique.
