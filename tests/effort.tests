@@ -2,7 +2,7 @@
 
 import globe { Direction, Regions }
 import math { tau }
-import random
+import random { Rng }
 import /src/point { Target }
 import ./layouts { anywhere, at, divide_among }
 
@@ -19,5 +19,28 @@ test "an owner is found without walking round an oval of sites" {
     at(20.0 * turn.sin(), 40.0 * turn.cos())
   }))
 
+  expect_quick_owners(regions, List.filled_by(40, _ => anywhere(edit rng)))
+}
+
+// No cell in these has many neighbors, so a search has no reason to compare many sites.
+type Shape = scattered | oval | wavy_ring | parallels | meridians
+
+fn Shape.regions(self, count: Size, edit rng: Rng) -> Regions<Int> {
+  (size, rows, east) = (5.0 + 35.0 * rng.float(), 3 + rng.below(4), 360.0 * rng.float())
+  divide_among(List.filled_by(count, index => {
+    (share, row) = (F64(index) / F64(count), F64(index % rows) / F64(rows))
+    match self {
+      :scattered => anywhere(edit rng)
+      :oval => at(size * (tau * share).sin(), east + 2.0 * size * (tau * share).cos())
+      :wavy_ring => at(size * (F64(rows) * tau * share).sin(), east + 360.0 * share)
+      :parallels => at(140.0 * row - 70.0, east + 360.0 * share)
+      :meridians => at(180.0 * share - 90.0, east + 360.0 * row)
+    }
+  }))
+}
+
+test "an owner takes few comparisons, whatever shape the sites make" {
+  var rng = random.new(each(0..3))
+  regions = each(Shape.all).regions(4000, edit rng)
   expect_quick_owners(regions, List.filled_by(40, _ => anywhere(edit rng)))
 }
