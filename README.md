@@ -43,7 +43,7 @@ One site owns the whole sphere. Two have a half each, with no corners, and a who
 ## Precision and speed
 Each place is rounded once, by about 1e-15 radians at most, to a point that's exactly on the sphere. From there, the hull, owners and the order of crossings are decided exactly, so sites can be millimeters apart on Earth. Corners are good to about 1e-14 radians. The areas add up to 4π within 1e-12, plus 1e-15 for each cell.
 
-On one core, a million scattered sites took 7 seconds and 1 GB, and `owner` then took 5 microseconds. A million on one circle took 12 to 36 seconds. `owner` and `journey` look at every neighbor of the cells that they pass, so they're slower near a cell that has thousands. test/large.stet measures these.
+On one core, a million scattered sites took 7 seconds and 1 GB, and `owner` then took 7 microseconds. It's about as quick among sites along a curve. A million on one circle took 15 to 60 seconds to divide. `owner` and `journey` look at every neighbor of the cells that they pass, so they're slower near a cell that has thousands. test/large.stet measures these.
 
 ## Ties
 A tie is judged after places are rounded, so most places that are halfway on paper aren't ties. With sites at (0, 10) and (0, 30), the place (0, 20) goes to the one at longitude 30, whichever is listed first. If a place's distances from two sites differ by less than about 4e-15 radians, don't count on which of them gets it. It still has one owner, and always the same one.

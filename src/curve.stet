@@ -9,21 +9,16 @@ import ./point { Point }
 type Position = (Int, Int)
 type Stop { position: Position, site: Size }
 
-pub type Curve { stops: List<Stop> }
-
-pub fn Curve.through(points: [Point]) -> Curve {
+// Returns the sites in rounds of growing size, each a random sample that's in the curve's order.
+// The samples keep a hull's changes small whatever the layout, and the order keeps its walks short.
+pub fn insertion_order(points: [Point]) -> List<Size> {
   var stops = List.filled_by(points.size, site => {
     Stop { position: position_of(points[site].vector()), site }
   })
 
   stops.sort_by(stop => stop.position)
-  Curve { stops }
-}
 
-// Returns the sites in rounds of growing size, each a random sample that's in the curve's order.
-// The samples keep a hull's changes small whatever the layout, and the order keeps its walks short.
-pub fn Curve.insertion_order(self) -> List<Size> {
-  var rng = random.new(0), remaining = @stops.map(stop => stop.site), rounds = List<List<Size>>()
+  var rng = random.new(0), remaining = stops.map(stop => stop.site), rounds = List<List<Size>>()
   while not remaining.is_empty() {
     var round = List<Size>(), earlier = List<Size>()
     for site in remaining {
@@ -35,13 +30,6 @@ pub fn Curve.insertion_order(self) -> List<Size> {
   }
 
   rounds.reversed().join([])
-}
-
-// Returns the sites on either side of a place, along the curve.
-pub fn Curve.sites_around(self, vector: Vec3<F64>) -> (Size, Size) {
-  position = position_of(vector)
-  after = @stops.partition_point(stop => stop.position < position)
-  (@stops[max(after - 1, 0)].site, @stops[min(after, @stops.size - 1)].site)
 }
 
 // Coordinates are cut to 42 bits, which is about as fine as sites can be told apart.

@@ -2,8 +2,9 @@
 
 part searchable
 
+import random
 import vectors { vec3 }
-import ./curve { Curve }
+import ./curve
 import ./direction { Direction }
 import ./mesh { Mesh }
 import ./point { Point, Target }
@@ -18,7 +19,33 @@ pub type Hull {
   pub readonly points: List<Point>,
   pub readonly spokes: List<List<Spoke>>,
   pub readonly faces: List<[Size; 3]>,
-  curve: Curve,
+  sample: Sample?,
+}
+  claim @points.size > 0
+  claim if @sample is some(sample) {
+    every site in sample.sites { site < @points.size }
+  }
+
+// A few of a hull's sites, drawn at random, with a hull of their own. Whatever the layout, the
+// nearest of them to a place is likely to have only a few sites that are nearer still.
+type Sample { sites: List<Size>, hull: Box<Hull> }
+
+// A sample has one site in this many.
+const thinning = 16
+
+// Returns none if there are too few sites to need one.
+fn Sample.from(points: [Point]) -> Sample? {
+  claim if result is some(sample) {
+    every site in sample.sites { site < points.size }
+  }
+
+  if points.size < 2 * thinning { return none }
+
+  var rng = random.new(0)
+  sites = rng.sample(List<Size>.filled_by(points.size, site => site), points.size / thinning)
+
+  // allow(may-not-terminate): each sample is smaller than the last, so there are only a few.
+  Sample { hull: Box.of(Hull(sites.map(site => points[site]))), sites }
 }
 
 // The points must all differ.
@@ -27,14 +54,14 @@ pub fn Hull.new(take points: List<Point>) -> Hull {
 
   claim identical(result.points, points)
 
-  curve = Curve.through(points)
-  var hull = Hull { spokes: List.filled(points.size, List<Spoke>()), faces: [], points, curve }
+  sample = Sample.from(points)
+  var hull = Hull { spokes: List.filled(points.size, List<Spoke>()), faces: [], points, sample }
   if hull.points.size == 2 {
     for site in 0..2 {
       hull.spokes[site].push(Spoke { neighbor: 1 - site, face: 0 })
     }
   } else if hull.points.size > 2 {
-    hull.join(hull.curve.insertion_order())
+    hull.join(curve.insertion_order(hull.points))
   }
 
   hull
@@ -107,8 +134,18 @@ pub fn Hull.nearest(self, place: Direction) -> Size {
   }
 
   target = Target(place)
-  (before, after) = @curve.sites_around(target.vector)
-  var site = if @side(target, before, after) == :outside { after } else { before }
+  @first_tied_with(@walk_to(target), target)
+}
+
+// Returns one of the sites that are nearest to the target.
+fn Hull.walk_to(self, target: Target) -> Size {
+  spec place = target.direction
+
+  claim result < @points.size
+  claim if @are_shortcuts_right(target) and @has_no_dead_end(place) { @is_nearest(place, result) }
+
+  // Only speed depends on where the walk starts.
+  var site = if @sample is some(sample) { sample.sites[sample.hull.walk_to(target)] } else { 0 }
 
   // The hull is convex, so a site with no nearer neighbor is the nearest of all.
   loop {
@@ -116,7 +153,7 @@ pub fn Hull.nearest(self, place: Direction) -> Size {
 
     var best = site
     for index, spoke in @spokes[site] {
-      invariant if @is_searchable(place) {
+      invariant if @are_shortcuts_right(target) {
         if best == site {
           every passed in 0..index { not @is_nearer(place, @spokes[site][passed].neighbor, site) }
         } else {
@@ -127,7 +164,7 @@ pub fn Hull.nearest(self, place: Direction) -> Size {
       if @side(target, best, spoke.neighbor) == :outside { best = spoke.neighbor }
     }
 
-    if best == site { return @first_tied_with(site, target) }
+    if best == site { return site }
     site = best
   }
 }

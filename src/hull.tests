@@ -78,6 +78,13 @@ test "every layout has a true hull, which gives exact owners" (layout: Layout, s
   for _ in 0..20 { expect_first_nearest(hull, awkward_place(regions, edit rng)) }
 }
 
+test "owners are exact among enough sites to have a sample, and a sample of that" {
+  var rng = random.new(1)
+  regions = divide_among(each(Layout.all).positions(each(3, 40) * thinning, edit rng))
+  hull = Hull(regions.cells.map(cell => Point(cell.position)))
+  for _ in 0..20 { expect_first_nearest(hull, awkward_place(regions, edit rng)) }
+}
+
 fn expect_searchable(hull: Hull, place: Direction) {
   tested claim hull.is_searchable(place)
 }
