@@ -1,6 +1,6 @@
 // How much work a call does. These count steps, so that they don't depend on the machine.
 
-import globe { Direction, Regions }
+import globe { Direction, Leg, Regions }
 import math { tau }
 import random { Rng }
 import /src/point { Target }
@@ -43,4 +43,24 @@ test "an owner takes few comparisons, whatever shape the sites make" {
   var rng = random.new(each(0..3))
   regions = each(Shape.all).regions(4000, edit rng)
   expect_quick_owners(regions, List.filled_by(40, _ => anywhere(edit rng)))
+}
+
+// Whole numbers take about a hundred times as long as floats.
+fn expect_few_whole_numbers(regions: Regions<Int>, waypoints: [Direction]) -> List<Leg> {
+  tested claim if succeeds {
+    Direction.exact.calls.size <= 20 * (waypoints.size + result.size)
+  }
+
+  regions.journey(waypoints)
+}
+
+// These sites curve gently, so the last one's cell borders nearly all the others.
+test "a track within one cell doesn't work out each of its neighbors exactly" {
+  regions = divide_among(List.filled_by(1000, index => {
+    at(40.0 + F64(index) / 100.0, F64(index) / 100.0)
+  }))
+
+  track = List.filled_by(10, index => at(80.0, F64(index) / 1000.0))
+  [leg] = expect_few_whole_numbers(regions, track) else panic("it stays in one cell")
+  expect regions.cells[leg.cell].neighbors.size > 900
 }
