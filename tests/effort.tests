@@ -4,7 +4,7 @@ import globe { Direction, Leg, Regions }
 import math { tau }
 import random { Rng }
 import /src/point { Target }
-import ./layouts { anywhere, at, divide_among }
+import ./layouts { anywhere, at, divide_among, near, on_circle }
 
 fn expect_quick_owners(regions: Regions<Int>, places: [Direction]) {
   tested claim Target.side_of_border.calls.size <= 300 * places.size
@@ -63,4 +63,15 @@ test "a track within one cell doesn't work out each of its neighbors exactly" {
   track = List.filled_by(10, index => at(80.0, F64(index) / 1000.0))
   [leg] = expect_few_whole_numbers(regions, track) else panic("it stays in one cell")
   expect regions.cells[leg.cell].neighbors.size > 900
+}
+
+test "a journey's exact work goes by its waypoints and legs, and not by its cells' neighbors" {
+  var rng = random.new(each(0..4))
+  (center, radius) = (anywhere(edit rng), 0.2 + rng.float())
+  ring = List.filled_by(1000, index => on_circle(center, radius, tau * F64(index) / 1000.0))
+  regions = divide_among([center] + ring)
+
+  // It wanders inside the middle cell, back and forth across its border, or outside it.
+  start = on_circle(center, radius * each(0.1, 0.5, 0.9), tau * rng.float())
+  _ = expect_few_whole_numbers(regions, List.filled_by(10, _ => near(start, 1e-4, edit rng)))
 }
