@@ -8,6 +8,7 @@ import big { Integer }
 import ./direction { Direction }
 import ./exact { Vector }
 import ./hull { Hull }
+import ./point { Target }
 
 // A cell that the arc passes through, and where it leaves that cell or ends.
 pub data Passage { cell: Size, exit: Direction }
@@ -17,7 +18,7 @@ pub data Passage { cell: Size, exit: Direction }
 pub fn passages(hull: Hull, start: Direction, end: Direction) -> List<Passage> {
   claim every passage in result { passage.cell < hull.points.size }
 
-  arc = Arc { start: start.exact().vector, end: end.exact().vector }
+  arc = Arc { start: start.exact().vector, end: end.exact().vector, goal: Target(end) }
   var found = List<Passage>(), cell = hull.nearest(start)
 
   // Each step is to a site that's nearer to the end, so no cell comes twice.
@@ -34,14 +35,20 @@ pub fn passages(hull: Hull, start: Direction, end: Direction) -> List<Passage> {
   }
 }
 
-type Arc { start: Vector, end: Vector }
+// `goal` is the end again, for the questions that floats can usually answer.
+type Arc { start: Vector, end: Vector, goal: Target }
 
 // A neighboring cell, with how far its site trails at the arc's start and leads at its end.
 type Rival { cell: Size, deficit: Integer, lead: Integer }
 
+// Returns the neighbors that are at least as near to the end. No other can overtake or stay tied.
 fn Arc.rivals(self, hull: Hull, cell: Size) -> List<Rival> {
+  contenders = hull.spokes[cell].filter(spoke => {
+    @goal.side_of_border(hull.points[cell], hull.points[spoke.neighbor]) != :inside
+  })
+
   site = hull.points[cell].direction.exact()
-  hull.spokes[cell].map(spoke => {
+  contenders.map(spoke => {
     chord = site.chord_to(hull.points[spoke.neighbor].direction.exact())
     Rival { cell: spoke.neighbor, deficit: @start.dot(chord).neg(), lead: @end.dot(chord) }
   })
