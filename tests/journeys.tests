@@ -54,6 +54,14 @@ test "a journey lists a cell once it's in it for more than 1e-14" {
   expect cells_along(regions, waypoints).has(1) == (length > 1e-14)
 }
 
+// The route is in each of these cells for under 2e-15, and in all of them for 3.7e-14.
+test "a run of cells that are each too short to list is thinned out, and leaves no gap" {
+  regions = divide_among(List.filled_by(360, index => at(0.0, F64(index))))
+  (start, end) = (Direction.from_vector(1.0, 1e-13, 1.0), Direction.from_vector(-1.0, 1e-13, 1.0))
+  expect cells_along(regions, [start, end]).count(cell => 80 <= cell <= 100) is 3 | 4
+  expect_legs_on_route(regions, start, end)
+}
+
 test "a journey along a border is in the cell that owns the border" {
   north = [at(20.0, 0.0), at(20.0, 40.0), at(20.0, 80.0)]
   south = [at(-20.0, 0.0), at(-20.0, 40.0), at(-20.0, 80.0)]
