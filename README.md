@@ -31,27 +31,29 @@ Latitudes and longitudes are in degrees. Lengths are in radians and areas in ste
 | Call | What it gives |
 |-|-|
 | `Direction.from_degrees(latitude, longitude)`, `Direction.from_vector(x, y, z)` | A place, with `latitude()`, `longitude()`, `vector()` and `distance_to(other)`. It fails for a number that isn't finite, a latitude beyond ±90 or a zero vector. |
-| `divide(sites)` | The regions. Labels can be of any type. It fails only if there are no sites. |
+| `divide(sites)` | The regions. Labels can be of any type that can be copied and holds no borrow, so Text and not Str. It fails only if there are no sites. |
 | `regions.cells` | Each cell's `position`, `labels`, `corners`, `neighbors` and `area`, in the order of the sites. |
 | `regions.cell_of_site` | Each site's cell number. A site joins the earliest cell whose position is within 1e-12 radians, so this can differ from the site's index. |
 | `regions.borders(cell)` | Its arcs, counterclockwise, each with a `neighbor`, `start`, `end`, `axis` and `length`. To draw one, sample `point_at(fraction)`. |
 | `regions.owner(place)` | The cell whose position is nearest. A place that's exactly on a border, [once it and the sites are rounded](#ties), goes to the lowest number. |
 | `regions.journey(waypoints)` | A leg for each cell crossed, with its `cell`, `entry`, `exit`, `entry_distance`, `exit_distance` and `length()`. It takes the shortest way between waypoints, and fails if two in a row are opposite. |
 
-One site owns the whole sphere. Two have a half each, with no corners, and a whole circle as their border. Sites on one circle have cells like the segments of an orange, with two corners each.
+One site owns the whole sphere. Two have a half each, with no corners, and a whole circle as their border. Sites on one circle have cells like the segments of an orange, with two corners each. If rounding moves them off their circle, they can have [more](#ties).
 
 ## Precision and speed
 Each place is rounded once, by about 1e-15 radians at most, to a point that's exactly on the sphere. From there, the hull, owners and the order of crossings are decided exactly, so sites can be millimeters apart on Earth. Corners are good to about 1e-14 radians. The areas add up to 4π within 1e-12, plus 1e-15 for each cell.
 
-On one core, a million scattered sites took 7 seconds and 1 GB, and `owner` then took 7 microseconds. It's about as quick among sites along a curve. A million on one circle took 15 to 60 seconds to divide. `owner` and `journey` look at every neighbor of the cells that they pass, so they're slower near a cell that has thousands. test/large.stet measures these.
+On one core, a million scattered sites took 7 seconds and 1 GB, and `owner` then took 7 microseconds. It's about as quick among sites along a curve. A million on one circle took 15 to 60 seconds to divide. `owner` and `journey` look at every neighbor of the cells that they pass, so they're slower near a cell that has thousands, as one can when most sites are along a line. In a cell with 200,000 neighbors, each place or waypoint took up to 9 milliseconds. test/large.stet times several layouts, and tests/effort.tests counts the work.
 
 ## Ties
 A tie is judged after places are rounded, so most places that are halfway on paper aren't ties. With sites at (0, 10) and (0, 30), the place (0, 20) goes to the one at longitude 30, whichever is listed first. If a place's distances from two sites differ by less than about 4e-15 radians, don't count on which of them gets it. It still has one owner, and always the same one.
 
-Rounding does keep a tie on the equator or the prime meridian between sites that mirror each other across it, and at a pole among sites of one latitude. Those go to the lowest number.
+Rounding does keep a tie on the equator or the prime meridian between sites that mirror each other across it, and at a pole among sites that were given the same latitude in degrees. Those go to the lowest number. Mirroring has to be exact: longitude 0.1 mirrors -0.1, but not 359.9.
+
+Sites on one circle are a tie too, and rounding keeps it if they're given in degrees on one parallel or meridian. On any other circle, or as vectors, a ring of more than about 30 sites can get extra corners and neighbors where its cells meet. The extra borders grow as the sites get closer: about 1e-12 radians for sites a degree apart, 1e-4 for sites 1e-6 radians apart, and a whole radian for sites 1e-8 apart.
 
 ## What's proved
-These hold for every call that returns. Those about regions are checked with Int and Text labels. Radians here are what `distance_to` measures, and its accuracy is only tested.
+These hold for every call that returns. Those about regions are proved with Int labels. Radians here are what `distance_to` measures, and its accuracy is only tested.
 
 **Sites and cells**
 - Every site is in exactly one cell, which holds its label and whose position is within 1e-12 radians of it.
@@ -90,4 +92,5 @@ The rest of the geometry is tested and not proved, and so is that no call panics
 - **Corners and borders** are where the nearest site changes, and fit Euler's formula. `point_at` moves evenly along a border.
 - **Areas** match their borders and known shapes, and add up to the sphere.
 - **A journey's legs** are on its route and in their cells.
-- **The figures above** for rounding and ties, and the 1e-14 radians up to which a border or a leg is left out.
+- **The work** that `owner` and `journey` do stays small among sites along curves, and a journey uses floats to rule out most of a cell's neighbors.
+- **The figures above** for rounding and for a tie between two sites, and the 1e-14 radians up to which a border or a leg is left out.
