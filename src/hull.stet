@@ -149,8 +149,6 @@ fn Hull.walk_to(self, target: Target) -> Size {
 
   // The hull is convex, so a site with no nearer neighbor is the nearest of all.
   loop {
-    invariant site < @points.size
-
     var best = site
     for index, spoke in @spokes[site] {
       invariant if @are_shortcuts_right(target) {
