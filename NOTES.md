@@ -1,9 +1,7 @@
 # Notes
 
 ## Open questions
-- **Should sites that are on one circle but for rounding count as on it?** Today they don't, so 360 vectors round a tilted circle have up to a dozen neighbors each, and not two. The cells are right for the rounded sites. Treating them as on the circle would give two, but would move borders, by a long way if the sites are very close.
-- **Should a place that's halfway but for rounding count as on the border?** Today it doesn't, so with sites at (0, 10) and (0, 30), the place (0, 20) goes to (0, 30) whichever is listed first. A tolerance would give it to the first listed, but then an owner wouldn't always be the nearest.
-- **Do lookups have to be quick in a cell with many thousands of neighbors?** Today their time grows with the number of neighbors. A binary search round the cell would end that, at the cost of more exact geometry and a new proof of `owner`.
+- **Should a very narrow cell's area be good to six digits?** A reach of one arcsecond has to give six digits, and a wholly covered cell has to keep the area that it has with no reach. Those clash for a cell under about 1e-8 radians wide, whose own area has fewer. Today the cell's own area wins, and no covered area exceeds it. More digits would change the areas that `divide` gives.
 
 ## Rules that must always hold
 1. Every point has exactly one owner: the cell whose site is nearest, and on a border, the one that was listed first. That's judged after places are rounded.
@@ -11,7 +9,11 @@
 3. The cells' areas add up to the whole sphere.
 4. Any sites at all give valid cells: one site, two, a ring, a grid, a tight cluster, or sites at the poles.
 5. Every site is in exactly one cell, and coincident sites are in the same one.
-6. A journey lists the cells that it crosses in order, from the owner of its start to the owner of its end, with no gap.
+6. A journey lists the cells that it crosses in order, from the owner of its start to the owner of its end, with no gap. So does a journey with a reach.
+7. A place is served just when it's within reach of its owner. Outlines and journeys agree with that, but for rounding at the rim.
+8. The covered areas and the uncovered area add up to the whole sphere, and a longer reach never covers less, both within the tolerance for areas. No area is negative.
+9. If your cell is my neighbor within reach, then mine is yours.
+10. A journey with a reach is the one without it, split further. At each waypoint it has that waypoint's own mark.
 
 ## Other rules
 - Coincident means within 1e-12 radians. A site joins the earliest cell whose first site is that close. Later sites of a cell don't count, so a chain of close sites can't stretch it, and two close sites can land in different cells if only one is in reach of that first site.
@@ -21,3 +23,8 @@
 - A journey along a border is in the cell that owns the border. That's judged after rounding, so one from a border's `start` to its `end` may be in either cell, or cross from one to the other.
 - A journey with no waypoints has no legs. Waypoints within 1e-12 radians of opposite count as opposite.
 - A longitude may be any finite number. It reads back from -180 to 180, and as 0 at a pole.
+- Rounding decides whether sites are on one circle, and whether a place is on a border. Lookups may be slower in a cell with thousands of neighbors. The owner has settled all three.
+- A reach is the same for every cell, and trying another doesn't divide again. One that's negative or isn't finite is refused. Zero covers just the cells' positions, and π or more covers everything.
+- A cell's outline is one closed chain of whole stretches of border and of rim, with the covered part on its left. A wholly covered cell has just its borders and its own area, and a reach of zero gives no arcs.
+- Cells whose outlines only touch at a point aren't neighbors within reach, and a journey that only touches a rim gets no leg for that.
+- The worst-served place's distance is the least reach that covers everything. Of several places that tie, it's always the same one.
