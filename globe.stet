@@ -13,6 +13,7 @@ import ./src/journey
 import ./src/neighbors
 import ./src/outline { Outlines }
 import ./src/point { Point }
+import ./src/reach
 
 // A place on the sphere. Make one with Direction.from_degrees or Direction.from_vector.
 pub type Direction = direction.Direction
@@ -24,6 +25,11 @@ pub type Border = outline.Border
 // The part of a journey that's in one cell.
 pub type Leg = journey.Leg
 pub type OppositeWaypoints = journey.OppositeWaypoints
+
+// How far each cell's position serves. Make one with Reach.from_radians. A place is covered if it's
+// no farther than that from its owner's position.
+pub type Reach = reach.Reach
+pub type ReachError = reach.ReachError
 
 // A site joins the earliest cell whose position is no more than this many radians away.
 pub const coincidence_tolerance = coincidence.tolerance
@@ -237,4 +243,15 @@ pub fn Regions.journey(self, waypoints: [Direction]) -> List<Leg> fails Opposite
   }
 
   journey.legs(@hull, waypoints)
+}
+
+// Returns the number of the cell that serves a place, which is its owner if the place is covered.
+pub fn Regions.server(self, place: Direction, reach: Reach) -> Size? {
+  claim if @owner(place) returns cell {
+    spec is_covered = @cells[cell].position.distance_to(place) <= reach.radians
+    if is_covered { result == cell } else { result is none }
+  }
+
+  cell = @owner(place)
+  if reach.covers(@cells[cell].position, place) { cell } else { none }
 }

@@ -1,0 +1,53 @@
+// Sites and reaches for the tests of what's within reach.
+
+import globe { Reach, Regions }
+import math { pi }
+import random { Rng }
+import ./layouts { among, at, awkward_place, divide_among }
+
+pub const earth_radius_km = 6371.0
+pub const arcsecond = pi / 648_000.0
+
+pub fn radians(distance: F64) -> Reach { Reach.from_radians(distance) }
+
+pub fn degrees(distance: F64) -> Reach { radians(distance.to_radians()) }
+
+pub fn km(distance: F64) -> Reach { radians(distance / earth_radius_km) }
+
+pub fn north_pole() -> Regions<Int> { divide_among([at(90.0, 0.0)]) }
+
+pub fn pair() -> Regions<Int> { divide_among([at(0.0, 0.0), at(0.0, 90.0)]) }
+
+// London, Tokyo, Svalbard, Anchorage, Santiago, Nairobi and Auckland.
+pub fn airports() -> Regions<Int> {
+  divide_among([
+    at(51.47, -0.45),
+    at(35.55, 139.78),
+    at(78.25, 15.47),
+    at(61.17, -150.0),
+    at(-33.39, -70.79),
+    at(-1.32, 36.93),
+    at(-37.01, 174.79),
+  ])
+}
+
+// Returns a reach whose rims are likely to cross the cells' borders, to touch them, to pass through
+// their corners, or to be nearly a great circle or a point.
+pub fn awkward_reach(regions: Regions<Int>, edit rng: Rng) -> Reach {
+  cell = regions.cells[rng.below(regions.cells.size)]
+  other = regions.cells[rng.choice(cell.neighbors) else 0]
+  halfway = cell.position.distance_to(other.position) / 2.0
+  place = awkward_place(regions, edit rng)
+  distance = match rng.below(8) {
+    0 => pi * rng.float()
+    1 => F64(rng.below(13)) * pi / 12.0
+    2 => halfway * 3.0 * rng.float()
+    3 => pi - halfway * 2.0 * rng.float()
+    4 => if rng.chance(0.5) { halfway } else { pi - halfway }
+    5 => cell.position.distance_to(rng.choice(cell.corners) else among(regions, edit rng))
+    else => regions.cells[regions.owner(place)].position.distance_to(place)
+  }
+
+  nudge = if rng.chance(0.5) { 0.0 } else { rng.normal() * 10.0.powi(-rng.between(8, 16)) }
+  radians((distance + nudge).abs())
+}
