@@ -8,6 +8,7 @@ import math { pi }
 import ./src/area
 import ./src/coincidence
 import ./src/direction
+import ./src/farthest
 import ./src/hull { Hull }
 import ./src/journey
 import ./src/neighbors
@@ -254,4 +255,18 @@ pub fn Regions.server(self, place: Direction, reach: Reach) -> Size? {
 
   cell = @owner(place)
   if reach.covers(@cells[cell].position, place) { cell } else { none }
+}
+
+// A place, with the cell that owns it and its distance from that cell's position.
+pub data WorstServed { place: Direction, owner: Size, distance: F64 }
+
+// Returns the place that's farthest from its owner, whose distance is the least reach that covers
+// everything. Of several that tie, it always returns the same one.
+pub fn Regions.worst_served(self) -> WorstServed {
+  claim result.owner == @owner(result.place)
+  claim identical(result.distance, @cells[result.owner].position.distance_to(result.place))
+
+  place = farthest.place(@hull, @outlines)
+  owner = @owner(place)
+  WorstServed { place, owner, distance: @cells[owner].position.distance_to(place) }
 }

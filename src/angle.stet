@@ -55,6 +55,12 @@ pub fn Angle.degrees(self) -> F64 {
   90.0 * F64(if is_negative { @quarters - 4 } else { @quarters }) + remainder
 }
 
+pub fn Angle.negated(self) -> Angle {
+  Angle { quarters: (4 - @quarters) % 4, half_tangent: -@half_tangent }
+}
+
+pub fn Angle.plus_half_turn(self) -> Angle { Angle { ..self, quarters: (@quarters + 2) % 4 } }
+
 pub fn Angle.is_vertical(self) -> Bool { @quarters % 2 == 1 and @half_tangent == 0 }
 
 // Returns the cosine and the sine, each within 5e-16.

@@ -65,6 +65,11 @@ pub fn Direction.latitude(self) -> F64 { @north.degrees() }
 // Returns degrees east, from -180 to 180. It's 0 at a pole.
 pub fn Direction.longitude(self) -> F64 { @east.degrees() }
 
+// Returns the place that's exactly opposite.
+internal fn Direction.opposite(self) -> Direction {
+  from_angles(@north.negated(), @east.plus_half_turn())
+}
+
 // Returns the unit vector.
 pub fn Direction.vector(self) -> Vec3<F64> {
   claim result.x.abs() <= 1.001 and result.y.abs() <= 1.001 and result.z.abs() <= 1.001

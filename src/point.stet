@@ -37,6 +37,9 @@ pub fn Point.vector(self) -> Vec3<F64> { @high + @low }
 // Returns the straight line from this point to the other. Only the last addition rounds.
 pub fn Point.chord_to(self, other: Point) -> Vec3<F64> { (other.high - @high) + (other.low - @low) }
 
+// Returns the sum of the two unit vectors, which is precise even if they're nearly opposite.
+pub fn Point.plus(self, other: Point) -> Vec3<F64> { (other.high + @high) + (other.low + @low) }
+
 // Returns a bound on a chord's length, padded to allow for the bits beyond the 104th.
 fn size_of(chord: Vec3<F64>) -> F64 { chord.x.abs() + chord.y.abs() + chord.z.abs() + 1e-15 }
 

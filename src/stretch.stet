@@ -1,0 +1,77 @@
+// Borders, as they're seen from their cell's position.
+//
+// A border's circle is worked out from its two sites, and its corners only say where along that
+// circle it ends. So a cell's width keeps its precision, however narrow the cell is.
+
+import math { pi, tau }
+import vectors { Vec3 }
+import ./direction { Direction }
+import ./hull { Hull }
+import ./offset { Offset }
+import ./outline { Outlines }
+import ./point { Point }
+
+// The great circle that's halfway between a site and its neighbor. These are unit vectors: `axis`
+// points to the site's side, `nearest` to turn 0, and `ahead` a quarter turn on from that.
+type Bisector { offset: Offset, axis: Vec3<F64>, nearest: Vec3<F64>, ahead: Vec3<F64> }
+
+// Swapping the two only changes the signs of `axis` and `ahead`, and so of every turn. That keeps
+// two cells in exact agreement about the border between them.
+fn Bisector.new(site: Point, neighbor: Point) -> Bisector {
+  (chord, sum) = (neighbor.chord_to(site), site.plus(neighbor))
+  axis = chord / chord.length()
+  across = axis.cross(sum)
+
+  // If the sites are opposite, their sum is only rounding, and every point is as near as any other.
+  ahead = if across.length() > 1e-20 {
+    across / across.length()
+  } else {
+    axis.unit_perpendicular() else panic("an axis has length 1")
+  }
+
+  offset = Offset { sin: chord.length() / 2.0, cos: across.length() / 2.0 }
+  Bisector { offset, axis, nearest: ahead.cross(axis), ahead }
+}
+
+fn Bisector.turn_of(self, place: Direction) -> F64 {
+  vector = place.vector()
+  vector.dot(@ahead).atan2(vector.dot(@nearest))
+}
+
+// One of a cell's borders.
+pub type Stretch {
+  bisector: Bisector,
+  // Its ends, as turns from -pi to pi.
+  start: F64,
+  end: F64,
+  // This is 1 if it passes the circle's farthest point, where turns jump from pi to -pi. Rounding
+  // can reverse a negligibly short border, and this is -1 if one passes that point backwards.
+  laps: F64,
+}
+
+// Returns a cell's borders, in the order of `Outlines.borders`.
+pub fn of_cell(hull: Hull, outlines: Outlines, cell: Size) -> List<Stretch> {
+  across = outlines.cells_across(hull, cell)
+  corners = outlines.corners_of(hull, cell)
+  List.filled_by(across.size, index => {
+    bisector = Bisector(hull.points[cell], hull.points[across[index]])
+    if corners.is_empty() { return Stretch { bisector, start: -pi, end: pi, laps: 0.0 } }
+
+    start = bisector.turn_of(corners[index])
+    end = bisector.turn_of(corners[(index + 1) % corners.size])
+
+    // A border with corners is from 0 to pi long.
+    Stretch { bisector, start, end, laps: ((pi / 2.0 - (end - start)) / tau).round() }
+  })
+}
+
+pub fn Stretch.place_at(self, turn: F64) -> Direction {
+  direction.toward(@bisector.nearest * turn.cos() + @bisector.ahead * turn.sin())
+}
+
+pub fn Stretch.distance_at(self, turn: F64) -> F64 { @bisector.offset.distance_at(turn) }
+
+// Returns the turn at which it's farthest from the cell's position.
+pub fn Stretch.farthest(self) -> F64 {
+  if @laps != 0.0 { pi } else if @start.abs() > @end.abs() { @start } else { @end }
+}
