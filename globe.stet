@@ -15,6 +15,7 @@ import ./src/neighbors
 import ./src/outline { Outlines }
 import ./src/point { Point }
 import ./src/reach
+import ./src/stretch { Cutter }
 
 // A place on the sphere. Make one with Direction.from_degrees or Direction.from_vector.
 pub type Direction = direction.Direction
@@ -255,6 +256,26 @@ pub fn Regions.server(self, place: Direction, reach: Reach) -> Size? {
 
   cell = @owner(place)
   if reach.covers(@cells[cell].position, place) { cell } else { none }
+}
+
+// Returns each cell's neighbors within reach, in ascending order. They're the cells that it shares
+// a covered stretch of border with, and not just a point.
+pub fn Regions.neighbors_within(self, reach: Reach) -> List<List<Size>> {
+  claim result.size == @cells.size
+
+  // They're mutual and in order, and no cell is its own.
+  claim every number, list in result {
+    list.is_sorted() and every other in list {
+      other != number and other < result.size and result[other].has(number)
+    }
+  }
+
+  cutter = Cutter(reach.radians)
+  neighbors.from_borders(List.filled_by(@cells.size, cell => {
+    var across = cutter.covered(stretch.of_cell(@hull, @outlines, cell)).map(each => each.neighbor)
+    across.dedup()  // One border can have two covered stretches.
+    across
+  }))
 }
 
 // A place, with the cell that owns it and its distance from that cell's position.

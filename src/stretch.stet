@@ -1,14 +1,15 @@
-// Borders, as they're seen from their cell's position.
+// Borders, as they're seen from their cell's position, and the stretches of them within a reach.
 //
 // A border's circle is worked out from its two sites, and its corners only say where along that
 // circle it ends. So a cell's width keeps its precision, however narrow the cell is.
 
 import math { pi, tau }
 import vectors { Vec3 }
+import ./cap { Cap }
 import ./direction { Direction }
 import ./hull { Hull }
 import ./offset { Offset }
-import ./outline { Outlines }
+import ./outline { Outlines, negligible_length }
 import ./point { Point }
 
 // The great circle that's halfway between a site and its neighbor. These are unit vectors: `axis`
@@ -38,8 +39,9 @@ fn Bisector.turn_of(self, place: Direction) -> F64 {
   vector.dot(@ahead).atan2(vector.dot(@nearest))
 }
 
-// One of a cell's borders.
+// All or part of one of a cell's borders.
 pub type Stretch {
+  pub readonly neighbor: Size,
   bisector: Bisector,
   // Its ends, as turns from -pi to pi.
   start: F64,
@@ -54,14 +56,18 @@ pub fn of_cell(hull: Hull, outlines: Outlines, cell: Size) -> List<Stretch> {
   across = outlines.cells_across(hull, cell)
   corners = outlines.corners_of(hull, cell)
   List.filled_by(across.size, index => {
-    bisector = Bisector(hull.points[cell], hull.points[across[index]])
-    if corners.is_empty() { return Stretch { bisector, start: -pi, end: pi, laps: 0.0 } }
+    neighbor = across[index]
+    bisector = Bisector(hull.points[cell], hull.points[neighbor])
+    if corners.is_empty() {
+      return Stretch { neighbor, bisector, start: -pi, end: pi, laps: 0.0 }
+    }
 
     start = bisector.turn_of(corners[index])
     end = bisector.turn_of(corners[(index + 1) % corners.size])
 
     // A border with corners is from 0 to pi long.
-    Stretch { bisector, start, end, laps: ((pi / 2.0 - (end - start)) / tau).round() }
+    laps = ((pi / 2.0 - (end - start)) / tau).round()
+    Stretch { neighbor, bisector, start, end, laps }
   })
 }
 
@@ -74,4 +80,45 @@ pub fn Stretch.distance_at(self, turn: F64) -> F64 { @bisector.offset.distance_a
 // Returns the turn at which it's farthest from the cell's position.
 pub fn Stretch.farthest(self) -> F64 {
   if @laps != 0.0 { pi } else if @start.abs() > @end.abs() { @start } else { @end }
+}
+
+pub fn Stretch.length(self) -> F64 { @end - @start + tau * @laps }
+
+// Cuts borders off at a reach. A border is left whole if it's within the `loose` cap.
+pub type Cutter { cap: Cap, loose: Cap }
+
+// Merging can move a corner toward one site and away from another. This allows for both and for
+// rounding, so that the worst-served place's distance leaves every border whole.
+const slack = 3.0 * negligible_length
+
+pub fn Cutter.new(reach: F64) -> Cutter { Cutter { cap: Cap(reach), loose: Cap(reach + slack) } }
+
+// Returns the covered stretches of a cell's borders, counterclockwise.
+pub fn Cutter.covered(self, borders: [Stretch]) -> List<Stretch> {
+  var found = List<Stretch>()
+  for border in borders {
+    loose_turn = @loose.exit_turn(border.bisector.offset)
+    if loose_turn == 0.0 { continue }
+    if border.farthest().abs() <= loose_turn {
+      found.push(border)
+      continue
+    }
+
+    // A border that passes its circle's farthest point can leave the cap and come back.
+    turn = @cap.exit_turn(border.bisector.offset)
+    (start, end) = (max(border.start, -turn), min(border.end, turn))
+    if border.laps == 0.0 {
+      border.add_piece(start, end, edit found)
+    } else if border.laps > 0.0 {
+      border.add_piece(start, turn, edit found)
+      border.add_piece(-turn, end, edit found)
+    }
+  }
+
+  found
+}
+
+// A piece of negligible length only touches the cap, and is left out.
+fn Stretch.add_piece(self, start: F64, end: F64, edit found: List<Stretch>) {
+  if end - start > negligible_length { found.push(Stretch { ..self, start, end, laps: 0.0 }) }
 }

@@ -1,0 +1,54 @@
+import math { pi }
+import random
+import ./layouts { Layout, at, divide_among, octahedron }
+import ./reaches {
+  airports, arcsecond, awkward_reach, degrees, km, north_pole, pair, radians, stars,
+}
+
+test "a lone cell has no neighbor within any reach" {
+  expect north_pole().neighbors_within(radians(each(0.0, 1.0, 4.0))) == [[]]
+}
+
+test "two cells are neighbors within a reach that passes their border" {
+  expect pair().neighbors_within(degrees(each(0.0, 30.0, 44.99999999999))) == [[], []]
+  expect pair().neighbors_within(degrees(each(45.00000000001, 60.0, 120.0, 999.0))) == [[1], [0]]
+}
+
+test "the six axes have all their neighbors within 50 degrees" {
+  regions = divide_among(octahedron())
+  expect regions.neighbors_within(degrees(50.0)) == regions.cells.map(cell => cell.neighbors)
+}
+
+test "only the close stars, and the close airports, are neighbors within reach" {
+  expect stars().neighbors_within(radians(arcsecond)) == [[1], [0], []]
+  expect airports().neighbors_within(km(2000.0)) == [[2], [], [0], [], [], [], []]
+}
+
+// The first and last are 20° from their midpoint, but it's in the middle cell.
+test "cells aren't neighbors within reach while their border is beyond it" {
+  regions = divide_among([at(0.0, -20.0), at(1.0, 0.0), at(0.0, 20.0)])
+  expect regions.neighbors_within(degrees(45.0)) == [[1], [0, 2], [1]]
+  expect regions.neighbors_within(degrees(150.0)) == [[1, 2], [0, 2], [0, 1]]
+}
+
+test "cells that a reach brings together only at a corner aren't neighbors within it" {
+  regions = divide_among([at(0.0, -20.0), at(10.0, 0.0), at(0.0, 20.0)])
+  corner = regions.cells[0].corners.map(each => each.distance_to(at(0.0, -20.0))).min() else pi
+  expect regions.neighbors_within(radians(corner)) == [[1], [0, 2], [1]]
+}
+
+test "a neighbor is within reach if some of the border is" (layout: Layout, seed: u32) {
+  var rng = random.new(seed)
+  regions = layout.regions(edit rng)
+  reach = awkward_reach(regions, edit rng)
+  within = regions.neighbors_within(reach)
+  for number, cell in regions.cells {
+    expect within[number] == cell.neighbors.filter(other => within[other].has(number))
+    for border in regions.borders(number) {
+      if within[number].has(border.neighbor) { continue }
+      for step in 0..=8 {
+        expect border.point_at(F64(step) / 8.0).distance_to(cell.position) > reach.radians - 3e-14
+      }
+    }
+  }
+}
