@@ -5,6 +5,7 @@
 pub module
 
 import math { pi }
+import ./src/arc
 import ./src/area
 import ./src/coincidence
 import ./src/direction
@@ -32,6 +33,10 @@ pub type OppositeWaypoints = journey.OppositeWaypoints
 // no farther than that from its owner's position.
 pub type Reach = reach.Reach
 pub type ReachError = reach.ReachError
+
+// An arc of a covered part's outline, which is a `:border(Border)` or a `:rim(Rim)`.
+pub type Arc = arc.Arc
+pub type Rim = arc.Rim
 
 // A site joins the earliest cell whose position is no more than this many radians away.
 pub const coincidence_tolerance = coincidence.tolerance
@@ -256,6 +261,14 @@ pub fn Regions.server(self, place: Direction, reach: Reach) -> Size? {
 
   cell = @owner(place)
   if reach.covers(@cells[cell].position, place) { cell } else { none }
+}
+
+// Returns the edge of a cell's covered part, as a closed chain of arcs with that part on its left.
+// A wholly covered cell has just its borders, and a reach of zero gives no arcs.
+pub fn Regions.outline_within(self, cell: Size, reach: Reach) -> List<Arc> {
+  require cell < @cells.size
+
+  arc.around(@hull, @outlines, cell, reach.radians)
 }
 
 // Returns each cell's neighbors within reach, in ascending order. They're the cells that it shares

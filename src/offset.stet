@@ -9,3 +9,6 @@ pub data Offset { sin: F64, cos: F64 }
 pub fn Offset.distance_at(self, turn: F64) -> F64 {
   @sin.hypot(@cos * turn.sin()).atan2(@cos * turn.cos())
 }
+
+// Returns the angle at the site from the circle's nearest point to a place on it.
+pub fn Offset.angle_to(self, turn: F64) -> F64 { turn.sin().atan2(@sin * turn.cos()) }

@@ -41,33 +41,38 @@ fn Bisector.turn_of(self, place: Direction) -> F64 {
 
 // All or part of one of a cell's borders.
 pub type Stretch {
+  // The border's index among its cell's, and the cell on its other side.
+  pub readonly border: Size,
   pub readonly neighbor: Size,
   bisector: Bisector,
   // Its ends, as turns from -pi to pi.
-  start: F64,
-  end: F64,
+  pub readonly start: F64,
+  pub readonly end: F64,
   // This is 1 if it passes the circle's farthest point, where turns jump from pi to -pi. Rounding
   // can reverse a negligibly short border, and this is -1 if one passes that point backwards.
   laps: F64,
+  // An end that's cut is on the rim, and any other is at a corner.
+  pub readonly is_start_cut: Bool = false,
+  pub readonly is_end_cut: Bool = false,
 }
 
 // Returns a cell's borders, in the order of `Outlines.borders`.
 pub fn of_cell(hull: Hull, outlines: Outlines, cell: Size) -> List<Stretch> {
   across = outlines.cells_across(hull, cell)
   corners = outlines.corners_of(hull, cell)
-  List.filled_by(across.size, index => {
-    neighbor = across[index]
+  List.filled_by(across.size, border => {
+    neighbor = across[border]
     bisector = Bisector(hull.points[cell], hull.points[neighbor])
     if corners.is_empty() {
-      return Stretch { neighbor, bisector, start: -pi, end: pi, laps: 0.0 }
+      return Stretch { border, neighbor, bisector, start: -pi, end: pi, laps: 0.0 }
     }
 
-    start = bisector.turn_of(corners[index])
-    end = bisector.turn_of(corners[(index + 1) % corners.size])
+    start = bisector.turn_of(corners[border])
+    end = bisector.turn_of(corners[(border + 1) % corners.size])
 
     // A border with corners is from 0 to pi long.
     laps = ((pi / 2.0 - (end - start)) / tau).round()
-    Stretch { neighbor, bisector, start, end, laps }
+    Stretch { border, neighbor, bisector, start, end, laps }
   })
 }
 
@@ -84,14 +89,29 @@ pub fn Stretch.farthest(self) -> F64 {
 
 pub fn Stretch.length(self) -> F64 { @end - @start + tau * @laps }
 
+pub fn Stretch.is_whole(self) -> Bool { not @is_start_cut and not @is_end_cut }
+
+// Returns a vector that's level at the cell's position, and points the way to this turn.
+pub fn Stretch.bearing_at(self, turn: F64) -> Vec3<F64> {
+  Bisector { offset, axis, nearest, ahead } = @bisector
+  (nearest * offset.sin - axis * offset.cos) * (offset.sin * turn.cos()) + ahead * turn.sin()
+}
+
+// Returns the angle from its start to its end, as seen from the cell's position.
+pub fn Stretch.sweep(self) -> F64 {
+  @bisector.offset.angle_to(@end) - @bisector.offset.angle_to(@start) + tau * @laps
+}
+
 // Cuts borders off at a reach. A border is left whole if it's within the `loose` cap.
-pub type Cutter { cap: Cap, loose: Cap }
+pub type Cutter { pub readonly reach: F64, cap: Cap, loose: Cap }
 
 // Merging can move a corner toward one site and away from another. This allows for both and for
 // rounding, so that the worst-served place's distance leaves every border whole.
 const slack = 3.0 * negligible_length
 
-pub fn Cutter.new(reach: F64) -> Cutter { Cutter { cap: Cap(reach), loose: Cap(reach + slack) } }
+pub fn Cutter.new(reach: F64) -> Cutter {
+  Cutter { reach, cap: Cap(reach), loose: Cap(reach + slack) }
+}
 
 // Returns the covered stretches of a cell's borders, counterclockwise.
 pub fn Cutter.covered(self, borders: [Stretch]) -> List<Stretch> {
@@ -120,5 +140,8 @@ pub fn Cutter.covered(self, borders: [Stretch]) -> List<Stretch> {
 
 // A piece of negligible length only touches the cap, and is left out.
 fn Stretch.add_piece(self, start: F64, end: F64, edit found: List<Stretch>) {
-  if end - start > negligible_length { found.push(Stretch { ..self, start, end, laps: 0.0 }) }
+  if end - start <= negligible_length { return }
+
+  (is_start_cut, is_end_cut) = (start != @start, end != @end)
+  found.push(Stretch { ..self, start, end, laps: 0.0, is_start_cut, is_end_cut })
 }

@@ -1,0 +1,55 @@
+// The shape of a cell's covered part. A straight walk from the cell's position leaves that part
+// only once, so its edge is one chain that goes once round the position.
+
+import math { pi, tau }
+import vectors { Vec3 }
+import ./hull { Hull }
+import ./outline { Outlines }
+import ./stretch { Cutter, Stretch }
+
+// It's the whole cell, or a whole cap that meets no border, or else it has sides.
+pub type Cover = cell | cap | sides(List<Side>)
+
+// A covered stretch of border, and the way from its end to the start of the next. That way is along
+// the rim, unless they meet at a corner. `gap` is its angle, as seen from the cell's position. At a
+// corner that's only rounding, and rounding can make any gap a little negative.
+pub data Side { stretch: Stretch, is_rim_next: Bool, gap: F64 }
+
+pub fn of_cell(hull: Hull, outlines: Outlines, cell: Size, cutter: Cutter) -> Cover {
+  borders = stretch.of_cell(hull, outlines, cell)
+  if borders.is_empty() {
+    return if cutter.reach >= pi { :cell } else { :cap }
+  }
+
+  covered = cutter.covered(borders)
+  if covered.is_empty() { return :cap }
+  if covered.size == borders.size and covered.all(each => each.is_whole()) { return :cell }
+
+  site = hull.points[cell].vector()
+  var sides = List.filled_by(covered.size, index => {
+    (this, next) = (covered[index], covered[(index + 1) % covered.size])
+    is_next_border = next.border == (this.border + 1) % borders.size
+    Side {
+      stretch: this,
+      is_rim_next: this.is_end_cut or next.is_start_cut or not is_next_border,
+      gap: angle_about(site, this.bearing_at(this.end), next.bearing_at(next.start)),
+    }
+  })
+
+  // A rim that goes nearly all the way round looks like one that goes nowhere, or backwards. So if
+  // the sides fall a turn short, that turn belongs to the rim with the least gap.
+  if math.sum_of(sides, side => side.stretch.sweep() + side.gap) < pi {
+    longest =
+      sides.find_min_by(side => (not side.is_rim_next, side.gap)) else panic("there's a side")
+
+    sides[longest].gap += tau
+  }
+
+  :sides(sides)
+}
+
+// Returns the counterclockwise angle between two bearings, from -1 to a turn more than that.
+fn angle_about(axis: Vec3<F64>, from: Vec3<F64>, to: Vec3<F64>) -> F64 {
+  angle = axis.dot(from.cross(to)).atan2(from.dot(to))
+  if angle < -1.0 { angle + tau } else { angle }
+}
