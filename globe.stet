@@ -8,6 +8,7 @@ import math { pi }
 import ./src/arc
 import ./src/area
 import ./src/coincidence
+import ./src/cover
 import ./src/direction
 import ./src/farthest
 import ./src/hull { Hull }
@@ -261,6 +262,22 @@ pub fn Regions.server(self, place: Direction, reach: Reach) -> Size? {
 
   cell = @owner(place)
   if reach.covers(@cells[cell].position, place) { cell } else { none }
+}
+
+// The area that's covered in each cell, and the area that isn't covered in any.
+pub data Areas { covered: List<F64>, uncovered: F64 }
+
+// A wholly covered cell has just its own `area`, and if they all are, `uncovered` is 0.
+pub fn Regions.areas_within(self, reach: Reach) -> Areas {
+  claim result.covered.size == @cells.size
+
+  cutter = Cutter(reach.radians)
+  covered = List.filled_by(@cells.size, cell => {
+    area.covered(cover.of_cell(@hull, @outlines, cell, cutter), reach.radians, @cells[cell].area)
+  })
+
+  uncovered = List.filled_by(@cells.size, cell => @cells[cell].area - covered[cell])
+  Areas { covered, uncovered: math.exact_sum(uncovered) }
 }
 
 // Returns the edge of a cell's covered part, as a closed chain of arcs with that part on its left.

@@ -12,3 +12,9 @@ pub fn Offset.distance_at(self, turn: F64) -> F64 {
 
 // Returns the angle at the site from the circle's nearest point to a place on it.
 pub fn Offset.angle_to(self, turn: F64) -> F64 { turn.sin().atan2(@sin * turn.cos()) }
+
+// Returns the area of the right triangle whose vertices are the site, the circle's nearest point
+// and a place on it. It has the turn's sign.
+pub fn Offset.area_to(self, turn: F64) -> F64 {
+  2.0 * (@sin / (1.0 + @cos) * (turn / 2.0).tan()).atan()
+}

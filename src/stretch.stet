@@ -102,6 +102,11 @@ pub fn Stretch.sweep(self) -> F64 {
   @bisector.offset.angle_to(@end) - @bisector.offset.angle_to(@start) + tau * @laps
 }
 
+// Returns the area of the triangle between it and the cell's position.
+pub fn Stretch.area(self) -> F64 {
+  @bisector.offset.area_to(@end) - @bisector.offset.area_to(@start) + tau * @laps
+}
+
 // Cuts borders off at a reach. A border is left whole if it's within the `loose` cap.
 pub type Cutter { pub readonly reach: F64, cap: Cap, loose: Cap }
 
