@@ -27,4 +27,6 @@
 - A reach is the same for every cell, and trying another doesn't divide again. One that's negative or isn't finite is refused. Zero covers just the cells' positions, and π or more covers everything.
 - A cell's outline is one closed chain of whole stretches of border and of rim, with the covered part on its left. A wholly covered cell has just its borders and its own area, and a reach of zero gives no arcs.
 - Cells whose outlines only touch at a point aren't neighbors within reach, and a journey that only touches a rim gets no leg for that.
+- A journey only touches a rim unless it gets more than 1e-14 radians past it. Where it follows a rim, it keeps the mark that it had, or takes the next waypoint's if that's in the same leg.
+- A covered piece of a border, or a stretch of rim between two borders, counts as a point if it's no more than 1e-14 radians long. A border is wholly covered if none of it is more than 3e-14 radians beyond the reach.
 - The worst-served place's distance is the least reach that covers everything. Of several places that tie, it's always the same one.

@@ -13,6 +13,7 @@ import ./src/direction
 import ./src/farthest
 import ./src/hull { Hull }
 import ./src/journey
+import ./src/marked_journey
 import ./src/neighbors
 import ./src/outline { Outlines }
 import ./src/point { Point }
@@ -38,6 +39,9 @@ pub type ReachError = reach.ReachError
 // An arc of a covered part's outline, which is a `:border(Border)` or a `:rim(Rim)`.
 pub type Arc = arc.Arc
 pub type Rim = arc.Rim
+
+// The part of a journey that's in one cell, and is either all covered or all uncovered.
+pub type MarkedLeg = marked_journey.MarkedLeg
 
 // A site joins the earliest cell whose position is no more than this many radians away.
 pub const coincidence_tolerance = coincidence.tolerance
@@ -306,6 +310,13 @@ pub fn Regions.neighbors_within(self, reach: Reach) -> List<List<Size>> {
     across.dedup()  // One border can have two covered stretches.
     across
   }))
+}
+
+// Returns the legs of `journey`, split wherever it goes out of reach or comes back. Only touching a
+// rim makes no leg, but each waypoint has its own mark, if need be by a leg of no length.
+pub fn Regions.journey_within(self, waypoints: [Direction], reach: Reach) -> List<MarkedLeg>
+    fails OppositeWaypoints {
+  marked_journey.legs(@hull, waypoints, reach)
 }
 
 // A place, with the cell that owns it and its distance from that cell's position.
