@@ -277,7 +277,7 @@ pub fn Regions.areas_within(self, reach: Reach) -> Areas {
 
   cutter = Cutter(reach.radians)
   covered = List.filled_by(@cells.size, cell => {
-    area.covered(cover.of_cell(@hull, @outlines, cell, cutter), reach.radians, @cells[cell].area)
+    area.covered(cover.of_cell(@hull, @outlines, cell, cutter), cutter.cap, @cells[cell].area)
   })
 
   uncovered = List.filled_by(@cells.size, cell => @cells[cell].area - covered[cell])

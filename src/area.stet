@@ -2,6 +2,7 @@
 
 import math { tau }
 import vectors { Vec3 }
+import ./cap { Cap }
 import ./cover { Cover, Side }
 import ./direction { Direction }
 import ./hull { Hull }
@@ -36,11 +37,11 @@ fn by_angles(hull: Hull, cell: Size) -> F64 {
 }
 
 // `whole` is the area of the whole cell.
-pub fn covered(cover: Cover, reach: F64, whole: F64) -> F64 {
+pub fn covered(cover: Cover, cap: Cap, whole: F64) -> F64 {
   found = match cover {
     :cell => return whole
-    :cap => sector(reach, tau)
-    :sides(sides) => math.exact_sum(sides.map(side => of_side(side, reach)))
+    :cap => tau * cap.drop
+    :sides(sides) => math.exact_sum(sides.map(side => of_side(side, cap)))
   }
 
   // If next to nothing is covered, or next to everything, rounding can put it just past that.
@@ -49,10 +50,7 @@ pub fn covered(cover: Cover, reach: F64, whole: F64) -> F64 {
 
 // A corner's gap counts too. It's only rounding, but near the point that's opposite the cell's
 // position, a tiny error in a corner is a large angle.
-fn of_side(side: Side, reach: F64) -> F64 {
-  radius = if side.is_rim_next { reach } else { side.stretch.distance_at(side.stretch.end) }
-  side.stretch.area() + sector(radius, side.gap)
+fn of_side(side: Side, cap: Cap) -> F64 {
+  drop = if side.is_rim_next { cap.drop } else { side.stretch.offset().drop_at(side.stretch.end) }
+  side.stretch.area() + side.gap * drop
 }
-
-// This is the angle times 1 - cos(radius), but that subtraction would lose a small radius.
-fn sector(radius: F64, angle: F64) -> F64 { angle * 2.0 * (radius / 2.0).sin().powi(2) }

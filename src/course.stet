@@ -44,14 +44,14 @@ pub fn Course.runs(self, from: F64, to: F64, site: Direction, reach: F64) -> Lis
 
   var runs = List<Run>()
   for index, stop in stops {
-    beyond = offset.distance_at(stop - nearest) - reach
+    beyond = offset.distance_at(((stop - nearest) / 2.0).tan()) - reach
     if beyond.abs() <= negligible_length { continue }
 
     is_covered = beyond < 0.0
     if edit runs.last() is some(last) {
       if last.is_covered == is_covered { continue }
 
-      turn = Cap(reach).exit_turn(offset)
+      turn = 2.0 * Cap(reach).exit(offset).atan()
       crossing = if is_covered { nearest - turn } else { nearest + turn }
       last.until = crossing + tau * ((stops[index - 1] - crossing) / tau + 0.25).round()
     }

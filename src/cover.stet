@@ -36,9 +36,7 @@ pub fn of_cell(hull: Hull, outlines: Outlines, cell: Size, cutter: Cutter) -> Co
     }
   })
 
-  // A rim that goes nearly all the way round looks like one that goes nowhere, or backwards. So if
-  // the sides fall a turn short, that turn belongs to the rim with the least gap.
-  if math.sum_of(sides, side => side.stretch.sweep() + side.gap) < pi {
+  if is_a_turn_short(sides) {
     longest =
       sides.find_min_by(side => (not side.is_rim_next, side.gap)) else panic("there's a side")
 
@@ -46,6 +44,15 @@ pub fn of_cell(hull: Hull, outlines: Outlines, cell: Size, cutter: Cutter) -> Co
   }
 
   :sides(sides)
+}
+
+// A rim that goes nearly all the way round looks like one that goes nowhere, or backwards. It then
+// has the least gap, and the sides don't add up to a turn.
+fn is_a_turn_short(sides: [Side]) -> Bool {
+  // Such a rim leaves the stretches close together, which is much quicker to rule out.
+  first = sides[0].stretch.bearing_at(sides[0].stretch.start)
+  sides.all(side => side.stretch.bearing_at(side.stretch.end).dot(first) > 0.0)
+    and math.sum_of(sides, side => side.stretch.sweep() + side.gap) < pi
 }
 
 // Returns the counterclockwise angle between two bearings, from -1 to a turn more than that.

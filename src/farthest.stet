@@ -11,7 +11,7 @@ pub fn place(hull: Hull, outlines: Outlines) -> Direction {
   var found = hull.points[0].direction.opposite(), greatest = 0.0
   for cell in 0..hull.points.size {
     for border in stretch.of_cell(hull, outlines, cell) {
-      distance = border.distance_at(border.farthest())
+      distance = border.offset().distance_at(border.farthest())
       if distance > greatest {
         found = border.place_at(border.farthest())
         greatest = distance

@@ -3,40 +3,43 @@
 // A border's circle is worked out from its two sites, and its corners only say where along that
 // circle it ends. So a cell's width keeps its precision, however narrow the cell is.
 
-import math { pi, tau }
-import vectors { Vec3 }
+import math { tau }
+import vectors { Vec2, Vec3 }
 import ./cap { Cap }
 import ./direction { Direction }
 import ./hull { Hull }
-import ./offset { Offset }
+import ./offset { Offset, far }
 import ./outline { Outlines, negligible_length }
 import ./point { Point }
 
 // The great circle that's halfway between a site and its neighbor. These are unit vectors: `axis`
-// points to the site's side, `nearest` to turn 0, and `ahead` a quarter turn on from that.
+// points to the site's side, `nearest` to spot 0, and `ahead` a quarter turn on from that.
 type Bisector { offset: Offset, axis: Vec3<F64>, nearest: Vec3<F64>, ahead: Vec3<F64> }
 
-// Swapping the two only changes the signs of `axis` and `ahead`, and so of every turn. That keeps
+// Swapping the two only changes the signs of `axis` and `ahead`, and so of every spot. That keeps
 // two cells in exact agreement about the border between them.
 fn Bisector.new(site: Point, neighbor: Point) -> Bisector {
   (chord, sum) = (neighbor.chord_to(site), site.plus(neighbor))
-  axis = chord / chord.length()
+  axis = chord * (1.0 / chord.length())
   across = axis.cross(sum)
 
   // If the sites are opposite, their sum is only rounding, and every point is as near as any other.
   ahead = if across.length() > 1e-20 {
-    across / across.length()
+    across * (1.0 / across.length())
   } else {
     axis.unit_perpendicular() else panic("an axis has length 1")
   }
 
-  offset = Offset { sin: chord.length() / 2.0, cos: across.length() / 2.0 }
-  Bisector { offset, axis, nearest: ahead.cross(axis), ahead }
+  Bisector {
+    offset: Offset { sin: chord.length() / 2.0, cos: across.length() / 2.0 },
+    axis,
+    nearest: ahead.cross(axis),
+    ahead,
+  }
 }
 
-fn Bisector.turn_of(self, place: Direction) -> F64 {
-  vector = place.vector()
-  vector.dot(@ahead).atan2(vector.dot(@nearest))
+fn Bisector.spot_of(self, vector: Vec3<F64>) -> F64 {
+  offset.spot_toward(vector.dot(@nearest), vector.dot(@ahead))
 }
 
 // All or part of one of a cell's borders.
@@ -45,10 +48,10 @@ pub type Stretch {
   pub readonly border: Size,
   pub readonly neighbor: Size,
   bisector: Bisector,
-  // Its ends, as turns from -pi to pi.
+  // Its ends, as spots.
   pub readonly start: F64,
   pub readonly end: F64,
-  // This is 1 if it passes the circle's farthest point, where turns jump from pi to -pi. Rounding
+  // This is 1 if it passes the circle's farthest point, where spots jump from far to -far. Rounding
   // can reverse a negligibly short border, and this is -1 if one passes that point backwards.
   laps: F64,
   // An end that's cut is on the rim, and any other is at a corner.
@@ -59,56 +62,60 @@ pub type Stretch {
 // Returns a cell's borders, in the order of `Outlines.borders`.
 pub fn of_cell(hull: Hull, outlines: Outlines, cell: Size) -> List<Stretch> {
   across = outlines.cells_across(hull, cell)
-  corners = outlines.corners_of(hull, cell)
+  corners = outlines.corners_of(hull, cell).map(corner => corner.vector())
   List.filled_by(across.size, border => {
     neighbor = across[border]
     bisector = Bisector(hull.points[cell], hull.points[neighbor])
     if corners.is_empty() {
-      return Stretch { border, neighbor, bisector, start: -pi, end: pi, laps: 0.0 }
+      return Stretch { border, neighbor, bisector, start: -far, end: far, laps: 0.0 }
     }
 
-    start = bisector.turn_of(corners[border])
-    end = bisector.turn_of(corners[(border + 1) % corners.size])
-
-    // A border with corners is from 0 to pi long.
-    laps = ((pi / 2.0 - (end - start)) / tau).round()
-    Stretch { border, neighbor, bisector, start, end, laps }
+    start = bisector.spot_of(corners[border])
+    end = bisector.spot_of(corners[(border + 1) % corners.size])
+    Stretch { border, neighbor, bisector, start, end, laps: laps_between(start, end) }
   })
 }
 
-pub fn Stretch.place_at(self, turn: F64) -> Direction {
-  direction.toward(@bisector.nearest * turn.cos() + @bisector.ahead * turn.sin())
+// A border with corners is from 0 to pi long. So it has lapped if the angle between its spots is
+// under -pi / 2, or over 3 pi / 2.
+fn laps_between(start: F64, end: F64) -> F64 {
+  (rise, run) = (end - start, 1.0 + start * end)
+  if run >= -rise { 0.0 } else if rise < 0.0 { 1.0 } else { -1.0 }
 }
 
-pub fn Stretch.distance_at(self, turn: F64) -> F64 { @bisector.offset.distance_at(turn) }
+pub fn Stretch.place_at(self, spot: F64) -> Direction {
+  Vec2 { x, y } = offset.toward_spot(spot)
+  direction.toward(@bisector.nearest * x + @bisector.ahead * y)
+}
 
-// Returns the turn at which it's farthest from the cell's position.
+pub fn Stretch.offset(self) -> Offset { @bisector.offset }
+
+// Returns the spot at which it's farthest from the cell's position.
 pub fn Stretch.farthest(self) -> F64 {
-  if @laps != 0.0 { pi } else if @start.abs() > @end.abs() { @start } else { @end }
+  if @laps != 0.0 { far } else if @start.abs() > @end.abs() { @start } else { @end }
 }
 
-pub fn Stretch.length(self) -> F64 { @end - @start + tau * @laps }
+pub fn Stretch.length(self) -> F64 { offset.angle_between(@start, @end) + tau * @laps }
 
 pub fn Stretch.is_whole(self) -> Bool { not @is_start_cut and not @is_end_cut }
 
-// Returns a vector that's level at the cell's position, and points the way to this turn.
-pub fn Stretch.bearing_at(self, turn: F64) -> Vec3<F64> {
-  Bisector { offset, axis, nearest, ahead } = @bisector
-  (nearest * offset.sin - axis * offset.cos) * (offset.sin * turn.cos()) + ahead * turn.sin()
+// Returns a vector that's level at the cell's position, and points the way to this spot.
+pub fn Stretch.bearing_at(self, spot: F64) -> Vec3<F64> {
+  Vec2 { x, y } = @offset().bearing_at(spot)
+  (@bisector.nearest * @offset().sin - @bisector.axis * @offset().cos) * x + @bisector.ahead * y
 }
 
 // Returns the angle from its start to its end, as seen from the cell's position.
 pub fn Stretch.sweep(self) -> F64 {
-  @bisector.offset.angle_to(@end) - @bisector.offset.angle_to(@start) + tau * @laps
+  (from, to) = (@offset().bearing_at(@start), @offset().bearing_at(@end))
+  to.y.atan2(to.x) - from.y.atan2(from.x) + tau * @laps
 }
 
 // Returns the area of the triangle between it and the cell's position.
-pub fn Stretch.area(self) -> F64 {
-  @bisector.offset.area_to(@end) - @bisector.offset.area_to(@start) + tau * @laps
-}
+pub fn Stretch.area(self) -> F64 { @offset().area_between(@start, @end) + tau * @laps }
 
 // Cuts borders off at a reach. A border is left whole if it's within the `loose` cap.
-pub type Cutter { pub readonly reach: F64, cap: Cap, loose: Cap }
+pub type Cutter { pub readonly reach: F64, pub readonly cap: Cap, loose: Cap }
 
 // Merging can move a corner toward one site and away from another. This allows for both and for
 // rounding, so that the worst-served place's distance leaves every border whole.
@@ -122,21 +129,21 @@ pub fn Cutter.new(reach: F64) -> Cutter {
 pub fn Cutter.covered(self, borders: [Stretch]) -> List<Stretch> {
   var found = List<Stretch>()
   for border in borders {
-    loose_turn = @loose.exit_turn(border.bisector.offset)
-    if loose_turn == 0.0 { continue }
-    if border.farthest().abs() <= loose_turn {
+    loose_exit = @loose.exit(border.offset())
+    if loose_exit == 0.0 { continue }
+    if border.farthest().abs() <= loose_exit {
       found.push(border)
       continue
     }
 
     // A border that passes its circle's farthest point can leave the cap and come back.
-    turn = @cap.exit_turn(border.bisector.offset)
-    (start, end) = (max(border.start, -turn), min(border.end, turn))
+    exit = @cap.exit(border.offset())
+    (start, end) = (max(border.start, -exit), min(border.end, exit))
     if border.laps == 0.0 {
       border.add_piece(start, end, edit found)
     } else if border.laps > 0.0 {
-      border.add_piece(start, turn, edit found)
-      border.add_piece(-turn, end, edit found)
+      border.add_piece(start, exit, edit found)
+      border.add_piece(-exit, end, edit found)
     }
   }
 
@@ -145,7 +152,7 @@ pub fn Cutter.covered(self, borders: [Stretch]) -> List<Stretch> {
 
 // A piece of negligible length only touches the cap, and is left out.
 fn Stretch.add_piece(self, start: F64, end: F64, edit found: List<Stretch>) {
-  if end - start <= negligible_length { return }
+  if 2.0 * (end - start) <= negligible_length * max(1.0 + start * end, 0.0) { return }
 
   (is_start_cut, is_end_cut) = (start != @start, end != @end)
   found.push(Stretch { ..self, start, end, laps: 0.0, is_start_cut, is_end_cut })

@@ -1,7 +1,7 @@
 // Divides the sphere among many sites in each of several layouts, checks the result, and prints how
 // long each part took. An argument sets the number of sites.
 
-import globe { Direction, Regions, Site }
+import globe { Direction, Reach, Regions, Site }
 import math { pi }
 import random { Rng }
 
@@ -54,6 +54,63 @@ fn check_cells(regions: Regions<Int>) {
   }
 }
 
+// Tries reaches that leave the cells mostly uncovered, cut across most of their borders, and cover
+// them. Returns the longest that the areas took.
+fn check_reaches(regions: Regions<Int>, waypoints: [Direction]) -> Duration {
+  distances = regions.cells.map(cell => cell.position.distance_to(cell.corners[0])).sorted()
+  usual = distances[distances.size / 2]
+  tolerance = 1e-12 + 1e-15 * F64(regions.cells.size)
+  worst = regions.worst_served().distance
+  var slowest = 0s, uncovered = 4.0 * pi
+  for radians in [0.5 * usual, 0.9 * usual, usual, usual + 1e-15, worst - 1e-13, worst].sorted() {
+    reach = Reach.from_radians(radians)
+    slowest = max(slowest, time_areas(regions, reach))
+    areas = regions.areas_within(reach)
+    total = math.exact_sum(areas.covered) + areas.uncovered
+    if not total.is_near(4.0 * pi, tolerance) or areas.uncovered > uncovered + tolerance {
+      fail Wrong { problem: "at a reach of {radians}, {areas.uncovered} of {total} is uncovered" }
+    }
+
+    uncovered = areas.uncovered
+    check_outlines(regions, reach)
+    if regions.journey_within(waypoints, reach).any(leg => not (leg.length() >= 0.0)) {
+      fail Wrong { problem: "a journey runs backwards at a reach of {radians}" }
+    }
+  }
+
+  if uncovered != 0.0 {
+    fail Wrong { problem: "{worst} leaves {uncovered} uncovered" }
+  }
+
+  slowest
+}
+
+// Takes the best of three, so that a busy machine doesn't fail the check.
+fn time_areas(regions: Regions<Int>, reach: Reach) -> Duration {
+  var best = 24h
+  for _ in 0..3 {
+    started = Clock.monotonic()
+    if regions.areas_within(reach).uncovered < 0.0 { fail Wrong { problem: "an area is negative" } }
+    best = min(best, Clock.monotonic() - started)
+  }
+
+  best
+}
+
+fn check_outlines(regions: Regions<Int>, reach: Reach) {
+  for cell, neighbors in regions.neighbors_within(reach) {
+    var across = regions.outline_within(cell, reach).filter_map(arc => {
+      if arc is :border(border) { border.neighbor } else { none }
+    })
+
+    across.sort()
+    across.dedup()
+    if across != neighbors {
+      fail Wrong { problem: "cell {cell}'s outline has other neighbors" }
+    }
+  }
+}
+
 fn run(layout: Layout, count: Size) {
   var rng = random.new(1)
   sites = List.filled_by(count, index => {
@@ -74,7 +131,8 @@ fn run(layout: Layout, count: Size) {
   divided = Clock.monotonic()
   owners = places.map(place => regions.owner(place))
   searched = Clock.monotonic()
-  legs = regions.journey([places[0], places[500], places[501]])
+  waypoints = [places[0], places[500], places[501]]
+  legs = regions.journey(waypoints)
   traveled = Clock.monotonic()
 
   check_cells(regions)
@@ -86,10 +144,16 @@ fn run(layout: Layout, count: Size) {
     check_nearest(regions, cell, regions.cells[cell].corners[0])
   }
 
+  area_time = check_reaches(regions, waypoints)
+  if area_time > divided - started {
+    fail Wrong { problem: "the areas took {area_time}, which is longer than dividing did" }
+  }
+
   times = [
     "{regions.cells.size} cells in {divided - started}",
     "{places.size} owners in {searched - divided}",
     "{legs.size} legs in {traveled - searched}",
+    "covered areas in {area_time}",
   ]
 
   Console.print("{layout.name}: {times.join(", ")}")
