@@ -316,6 +316,34 @@ pub fn Regions.neighbors_within(self, reach: Reach) -> List<List<Size>> {
 // rim makes no leg, but each waypoint has its own mark, if need be by a leg of no length.
 pub fn Regions.journey_within(self, waypoints: [Direction], reach: Reach) -> List<MarkedLeg>
     fails OppositeWaypoints {
+  claim fails == any index in 0..waypoints.size - 1 {
+    waypoints[index].distance_to(waypoints[index + 1]) >= pi - 1e-12
+  }
+
+  // The legs run in order with no gap, from the first waypoint to the last.
+  claim if succeeds {
+    marked_journey.is_unbroken(result)
+      and marked_journey.runs_forward(result)
+      and result.is_empty() == waypoints.is_empty()
+  }
+
+  claim if succeeds and waypoints.first() is some(first) { result[0].entry == first }
+  claim if succeeds and waypoints.last() is some(last) {
+    spec length = journey.distance_along(waypoints, waypoints.size - 1)
+    result[result.size - 1].exit == last and result[result.size - 1].exit_distance == length
+  }
+
+  // When it has gone as far as a waypoint, it has that waypoint's own cell and mark.
+  claim if succeeds {
+    every index, waypoint in waypoints {
+      if @owner(waypoint) returns cell {
+        spec is_covered = @cells[cell].position.distance_to(waypoint) <= reach.radians
+        spec distance = journey.distance_along(waypoints, index)
+        marked_journey.is_marked_at(result, cell, is_covered, distance)
+      }
+    }
+  }
+
   marked_journey.legs(@hull, waypoints, reach)
 }
 

@@ -189,7 +189,7 @@ fn Trail.advance(edit self, cell: Size, exit: Direction, exit_distance: F64) {
   }
 }
 
-proof fn still_in_order(traveled: F64, near: F64, far: F64) {
+pub proof fn still_in_order(traveled: F64, near: F64, far: F64) {
   require traveled >= 0.0, 0.0 <= near <= far
   claim traveled + near <= traveled + far
 }
