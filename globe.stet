@@ -289,6 +289,8 @@ pub fn Regions.areas_within(self, reach: Reach) -> Areas {
 pub fn Regions.outline_within(self, cell: Size, reach: Reach) -> List<Arc> {
   require cell < @cells.size
 
+  claim arc.is_closed(result)
+
   arc.around(@hull, @outlines, cell, reach.radians)
 }
 

@@ -58,6 +58,8 @@ pub fn Arc.point_at(self, fraction: F64) -> Direction {
 }
 
 pub fn around(hull: Hull, outlines: Outlines, cell: Size, reach: F64) -> List<Arc> {
+  claim is_closed(result)
+
   if reach == 0.0 { return [] }
 
   center = hull.points[cell].direction
@@ -68,6 +70,15 @@ pub fn around(hull: Hull, outlines: Outlines, cell: Size, reach: F64) -> List<Ar
   }
 }
 
+// Each arc ends just where the next one starts, and the last where the first does.
+pub spec fn is_closed(arcs: [Arc]) -> Bool {
+  is_chain(arcs) and (arcs.is_empty() or arcs[arcs.size - 1].end() == arcs[0].start())
+}
+
+spec fn is_chain(arcs: [Arc]) -> Bool {
+  every index in 1..arcs.size { arcs[index - 1].end() == arcs[index].start() }
+}
+
 fn whole_circle(center: Direction, radius: F64) -> Rim {
   across = center.vector().unit_perpendicular() else panic("a direction has length 1")
   start = direction.toward(center.vector() * radius.cos() + across * radius.sin())
@@ -75,9 +86,17 @@ fn whole_circle(center: Direction, radius: F64) -> Rim {
 }
 
 fn chain(sides: [Side], borders: [Border], center: Direction, radius: F64) -> List<Arc> {
+  claim is_closed(result)
+
   pieces = sides.map(side => piece_of(borders[side.stretch.border], side.stretch))
   var arcs = List<Arc>()
   for index, side in sides {
+    invariant is_chain(arcs) and arcs.is_empty() == (index == 0)
+    invariant if index > 0 {
+      arcs[0].start() == pieces[0].start
+        and arcs[arcs.size - 1].end() == pieces[index % pieces.size].start
+    }
+
     (piece, end) = (pieces[index], pieces[(index + 1) % pieces.size].start)
     length = side.gap * radius.sin()
     if side.is_rim_next and length > negligible_length {
