@@ -36,7 +36,7 @@ test "the worst-served place may be partway along a border that has corners" {
 test "the six axes serve a corner worst, and always the same one" {
   regions = divide_among(octahedron())
   worst = regions.worst_served()
-  expect regions.cells[worst.owner].corners.any(corner => corner.distance_to(worst.place) < 1e-15)
+  expect regions.cells[worst.owner].corners.has(worst.place)
   expect worst.distance.to_degrees().to_fixed(5) == "54.73561"
   expect worst == divide_among(octahedron()).worst_served()
 }
