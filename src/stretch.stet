@@ -157,3 +157,16 @@ fn Stretch.add_piece(self, start: F64, end: F64, edit found: List<Stretch>) {
   (is_start_cut, is_end_cut) = (start != @start, end != @end)
   found.push(Stretch { ..self, start, end, laps: 0.0, is_start_cut, is_end_cut })
 }
+
+test "a border laps only if it passes the farthest point, even if rounding reverses it" {
+  (from, to, laps) = each(
+    (-90.0, 90.0, 0.0),
+    (0.0, 180.0, 0.0),
+    (1e-13, -1e-13, 0.0),
+    (90.0, -90.0, 1.0),
+    (179.9, -179.9, 1.0),
+    (-179.9999999999999, 179.9999999999999, -1.0),
+  )
+
+  expect laps_between((from.to_radians() / 2.0).tan(), (to.to_radians() / 2.0).tan()) == laps
+}
