@@ -1,5 +1,5 @@
 # globe
-Divides a sphere into the regions nearest each of your sites (a spherical Voronoi diagram). It gives each cell's corners, borders, area and neighbors, says which cell a place is in, and lists the cells that a journey crosses. The poles and the date line need no care.
+Divides a sphere into the regions nearest each of your sites (a spherical Voronoi diagram). It gives each cell's corners, borders, area and neighbors, says which cell a place is in, and lists the cells that a journey crosses. If your sites have a range, it says [what's within reach](#a-reach) and what's left out. The poles and the date line need no care.
 
 Add it to a program with `stet add PATH/TO/THIS/FOLDER local/globe`, and then:
 
@@ -40,10 +40,32 @@ Latitudes and longitudes are in degrees. Lengths are in radians and areas in ste
 
 One site owns the whole sphere. Two have a half each, with no corners, and a whole circle as their border. Sites on one circle have cells like the segments of an orange, with two corners each. If rounding moves them off their circle, they can have [more](#ties).
 
-## Precision and speed
-Each place is rounded once, by about 1e-15 radians at most, to a point that's exactly on the sphere. From there, the hull, owners and the order of crossings are decided exactly, so sites can be millimeters apart on Earth. Corners are good to about 1e-14 radians. The areas add up to 4π within 1e-12, plus 1e-15 for each cell.
+## A reach
+A reach is one distance, the same for every cell. A place is covered if `distance_to` puts it no farther than that from its owner's position. Pass a reach to regions that are already divided, and try as many as you like:
 
-On one core, a million scattered sites took 7 seconds and 1 GB, and `owner` then took 7 microseconds. It's about as quick among sites along a curve. A million on one circle took 15 to 60 seconds to divide. `owner` and `journey` look at every neighbor of the cells that they pass, so they're slower near a cell that has thousands, as one can when most sites are along a line. In a cell with 200,000 neighbors, each place or waypoint took up to 9 milliseconds. test/large.stet times several layouts, and tests/effort.tests counts the work.
+```stet
+reach = globe.Reach.from_radians(2000.0 / 6371.0)  // 2,000 km on Earth
+if regions.server(Direction.from_degrees(-90.0, 0.0), reach) is none {
+  Console.print("Nobody serves the South Pole")
+}
+```
+
+| Call | What it gives |
+|-|-|
+| `Reach.from_radians(distance)` | A reach, with `radians` and `covers(position, place)`. It fails for a distance that's negative or isn't finite. Zero is allowed, and π or more covers everything. |
+| `regions.server(place, reach)` | The place's owner if it's covered, or else none. |
+| `regions.areas_within(reach)` | The area that's `covered` in each cell, and the total that's `uncovered`. A wholly covered cell has just its own `area`. |
+| `regions.outline_within(cell, reach)` | The edge of the cell's covered part, as a closed chain of arcs with that part on its left. Each is a `:border(border)`, which is a covered stretch of one border, or a `:rim(rim)`, which is a stretch of the circle at the reach's distance. An arc has `start()`, `end()`, `length()` and `point_at(fraction)`. A wholly covered cell has just its borders, and a reach of zero gives no arcs. |
+| `regions.neighbors_within(reach)` | A list for each cell, of the cells that its outline shares a border with, in ascending order. Touching at a point doesn't count. |
+| `regions.journey_within(waypoints, reach)` | The legs of `journey`, split where it goes out of reach or comes back. Each also has `is_covered`, and an uncovered one still names the nearest cell. Only touching a rim makes no leg, but each waypoint has its own mark, if need be by a leg of no length. |
+| `regions.worst_served()` | The `place` that's farthest from its `owner`, and that `distance`, which is the least reach that covers everything. It takes no reach. Of several places that tie, it always gives the same one. |
+
+Outlines and journeys agree with `server`, except within about 5e-14 radians of the rim. Likewise, the worst-served place's distance leaves no rim and no uncovered area, but another place can measure up to 3e-14 farther from its owner.
+
+## Precision and speed
+Each place is rounded once, by about 1e-15 radians at most, to a point that's exactly on the sphere. From there, the hull, owners and the order of crossings are decided exactly, so sites can be millimeters apart on Earth. Corners are good to about 1e-14 radians. The areas add up to 4π within 1e-12, plus 1e-15 for each cell. So do the covered areas with the uncovered one, and a longer reach never covers less by more than that. A reach of one arcsecond gives areas that are good to six digits, but a wholly covered cell keeps its own area, and no covered area exceeds that. It has fewer digits if the cell is under about 1e-8 radians wide.
+
+On one core, a million scattered sites took 7 seconds and 1 GB, and `owner` then took 7 microseconds. It's about as quick among sites along a curve. A million on one circle took 15 to 60 seconds to divide. `owner` and `journey` look at every neighbor of the cells that they pass, so they're slower near a cell that has thousands, as one can when most sites are along a line. In a cell with 200,000 neighbors, each place or waypoint took up to 9 milliseconds. `server` adds one distance to `owner`, and `areas_within` took under half as long as dividing. `neighbors_within` and `worst_served` also go through every cell, so keep their answers. test/large.stet times several layouts, and tests/effort.tests counts the work.
 
 ## Ties
 A tie is judged after places are rounded, so most places that are halfway on paper aren't ties. With sites at (0, 10) and (0, 30), the place (0, 20) goes to the one at longitude 30, whichever is listed first. If a place's distances from two sites differ by less than about 4e-15 radians, don't count on which of them gets it. It still has one owner, and always the same one.
@@ -75,8 +97,16 @@ These hold for every call that returns. Those about regions are proved with Int 
 - Distances start at 0, never run backwards, and end at the sum of the distances between the waypoints.
 - Which cells it crosses between two waypoints, and where, is only tested.
 
+**A reach**
+- `server` gives the cell that `owner` gives if the place is within reach of that cell's position, and none otherwise.
+- Neighbors within reach are mutual and in order, and no cell is its own. That they're the ones in its outline is only tested.
+- Each arc of an outline ends just where the next one starts, and the last where the first does. That they're the right arcs is only tested.
+- A journey with a reach starts at its first waypoint and ends at its last. Each leg starts just where the one before it ended, and differs from it in cell or in mark. Distances start at 0, never run backwards, and end at the sum of the distances between the waypoints.
+- When that journey has gone as far as a waypoint, it has that waypoint's owner and mark. Its marks between waypoints, and that its legs join up to those of `journey`, are only tested.
+- The worst-served place comes with its own owner, and its distance from that owner. That no place is farther is only tested.
+
 **Inputs**
-- Coordinates, lists of sites and journeys are refused for just the reasons above. Waypoints count as opposite within 1e-12 radians.
+- Coordinates, reaches, lists of sites and journeys are refused for just the reasons above. Waypoints count as opposite within 1e-12 radians.
 - The points that the exact decisions are made on lie exactly on the sphere.
 
 ## What's checked at run time
@@ -92,5 +122,7 @@ The rest of the geometry is tested and not proved, and so is that no call panics
 - **Corners and borders** are where the nearest site changes, and fit Euler's formula. `point_at` moves evenly along a border.
 - **Areas** match their borders and known shapes, and add up to the sphere.
 - **A journey's legs** are on its route and in their cells.
+- **Covered areas** match known shapes, what their outlines enclose, and the share of random places that are served. None is negative, they add up to the sphere with the uncovered area, and they grow with the reach. test/large.stet checks that they take no longer than dividing.
+- **Outlines** are on their cell's borders or its rim, and within reach. A marked leg is covered just if the places along it are.
 - **The work** that `owner` and `journey` do stays small among sites along curves, and a journey uses floats to rule out most of a cell's neighbors.
 - **The figures above** for rounding and for a tie between two sites, and the 1e-14 radians up to which a border or a leg is left out.
