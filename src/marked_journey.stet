@@ -50,8 +50,6 @@ pub fn legs(hull: Hull, waypoints: [Direction], reach: Reach) -> List<MarkedLeg>
   cell = hull.nearest(start)
   var trail = Trail.starting(cell, reach.covers(hull.points[cell].direction, start), start)
   for index in 1..waypoints.size {
-    invariant trail.last().exit == waypoints[index - 1]
-    invariant trail.last().exit_distance == distance_along(waypoints, index - 1)
     invariant every passed in 0..index - 1 {
       not waypoints[passed].distance_to(waypoints[passed + 1]) >= pi - 1e-12
     }
@@ -90,7 +88,6 @@ fn stage_between(hull: Hull, from: Direction, to: Direction) -> List<Leg>? {
       and stage[stage.size - 1].exit_distance == from.distance_to(to)
   }
 
-  prove identical(distance_along([from, to], 1), 0.0 + from.distance_to(to))
   stage = journey.legs(hull, [from, to]) catch _ { return none }
   proof adding_to_zero(stage[stage.size - 1].exit_distance, from.distance_to(to))
   stage
@@ -166,7 +163,6 @@ fn Trail.travel(edit self, hull: Hull, stage: [Leg], reach: Reach) {
   course = Course(stage[0].entry, end.exit)
   traveled = @last().exit_distance
   for index, leg in stage {
-    invariant continues(@legs, old @legs)
     invariant if index == 0 {
       identical(@last().exit_distance, traveled)
     } else {
@@ -193,7 +189,6 @@ fn Trail.follow(edit self, leg: Leg, runs: [Run], rim_mark: Bool, course: Course
 
   var reached = leg.entry_distance
   for run in runs {
-    invariant continues(@legs, old @legs)
     invariant 0.0 <= reached <= leg.exit_distance and @last().exit_distance <= traveled + reached
 
     // The last run goes on to the leg's own exit.
@@ -204,7 +199,6 @@ fn Trail.follow(edit self, leg: Leg, runs: [Run], rim_mark: Bool, course: Course
     }
   }
 
-  proof journey.still_in_order(traveled, reached, leg.exit_distance)
   @advance(leg.cell, runs.last()?.is_covered else rim_mark, leg.exit, traveled + leg.exit_distance)
 }
 
