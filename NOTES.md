@@ -1,7 +1,7 @@
 # Notes
 
 ## Open questions
-- **Should a very narrow cell's area be good to six digits?** A reach of one arcsecond has to give six digits, and a wholly covered cell has to keep the area that it has with no reach. Those clash for a cell under about 1e-8 radians wide, whose own area has fewer. Today the cell's own area wins, and no covered area exceeds it. More digits would change the areas that `divide` gives.
+- **Should a very narrow cell's area be good to six digits?** A reach of one arcsecond has to give six digits, and a wholly covered cell has to keep the area that it has with no reach. Those clash for a cell under about 1e-8 radians wide, whose own area may have fewer. Today the cell's own area wins, and no covered area exceeds it. More digits would change the areas that `divide` gives.
 
 ## Rules that must always hold
 1. Every point has exactly one owner: the cell whose site is nearest, and on a border, the one that was listed first. That's judged after places are rounded.
@@ -24,9 +24,5 @@
 - A journey with no waypoints has no legs. Waypoints within 1e-12 radians of opposite count as opposite.
 - A longitude may be any finite number. It reads back from -180 to 180, and as 0 at a pole.
 - Rounding decides whether sites are on one circle, and whether a place is on a border. Lookups may be slower in a cell with thousands of neighbors. The owner has settled all three.
-- A reach is the same for every cell, and trying another doesn't divide again. One that's negative or isn't finite is refused. Zero covers just the cells' positions, and π or more covers everything.
-- A cell's outline is one closed chain of whole stretches of border and of rim, with the covered part on its left. A wholly covered cell has just its borders and its own area, and a reach of zero gives no arcs.
-- Cells whose outlines only touch at a point aren't neighbors within reach, and a journey that only touches a rim gets no leg for that.
-- A journey only touches a rim unless it gets more than 1e-14 radians past it. Where it follows a rim, it keeps the mark that it had, or takes the next waypoint's if that's in the same leg.
+- A journey only touches a rim unless it gets more than 1e-14 radians past it. If its whole way through a cell is that close to the rim, it keeps the mark that it had, or takes the next waypoint's if that waypoint ends it.
 - A covered piece of a border, or a stretch of rim between two borders, counts as a point if it's no more than 1e-14 radians long. A border is wholly covered if none of it is more than 3e-14 radians beyond the reach.
-- The worst-served place's distance is the least reach that covers everything. Of several places that tie, it's always the same one.

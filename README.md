@@ -63,7 +63,7 @@ if regions.server(Direction.from_degrees(-90.0, 0.0), reach) is none {
 Outlines and journeys agree with `server`, except within about 5e-14 radians of the rim. Likewise, the worst-served place's distance leaves no rim and no uncovered area, but another place can measure up to 3e-14 farther from its owner.
 
 ## Precision and speed
-Each place is rounded once, by about 1e-15 radians at most, to a point that's exactly on the sphere. From there, the hull, owners and the order of crossings are decided exactly, so sites can be millimeters apart on Earth. Corners are good to about 1e-14 radians. The areas add up to 4π within 1e-12, plus 1e-15 for each cell. So do the covered areas with the uncovered one, and a longer reach never covers less by more than that. A reach of one arcsecond gives areas that are good to six digits, but a wholly covered cell keeps its own area, and no covered area exceeds that. It has fewer digits if the cell is under about 1e-8 radians wide.
+Each place is rounded once, by about 1e-15 radians at most, to a point that's exactly on the sphere. From there, the hull, owners and the order of crossings are decided exactly, so sites can be millimeters apart on Earth. Corners are good to about 1e-14 radians. The areas add up to 4π within 1e-12, plus 1e-15 for each cell. So do the covered areas with the uncovered one, and a longer reach never covers less by more than that. A reach of one arcsecond gives areas that are good to six digits, but a wholly covered cell keeps its own area, and no covered area exceeds that. Its own may have fewer digits if the cell is under about 1e-8 radians wide.
 
 On one core, a million scattered sites took 7 seconds and 1 GB, and `owner` then took 7 microseconds. It's about as quick among sites along a curve. A million on one circle took 15 to 60 seconds to divide. `owner` and `journey` look at every neighbor of the cells that they pass, so they're slower near a cell that has thousands, as one can when most sites are along a line. In a cell with 200,000 neighbors, each place or waypoint took up to 9 milliseconds. `server` adds one distance to `owner`, and `areas_within` took under half as long as dividing. `neighbors_within` and `worst_served` also go through every cell, so keep their answers. test/large.stet times several layouts, and tests/effort.tests counts the work.
 
