@@ -17,7 +17,7 @@ import ./src/marked_journey
 import ./src/neighbors
 import ./src/outline { Outlines }
 import ./src/point { Point }
-import ./src/reach
+import ./src/reach { CellReach }
 import ./src/stretch { Cutter }
 
 // A place on the sphere. Make one with Direction.from_degrees or Direction.from_vector.
@@ -35,6 +35,11 @@ pub type OppositeWaypoints = journey.OppositeWaypoints
 // no farther than that from its owner's position.
 pub type Reach = reach.Reach
 pub type ReachError = reach.ReachError
+
+// A reach for each cell. Make one with Regions.reaches. A parameter that's `any CellReach` takes
+// either this or a Reach.
+pub type Reaches = reach.Reaches
+pub type ReachesError = reach.ReachesError
 
 // An arc of a covered part's outline, which is a `:border(Border)` or a `:rim(Rim)`.
 pub type Arc = arc.Arc
@@ -257,15 +262,22 @@ pub fn Regions.journey(self, waypoints: [Direction]) -> List<Leg> fails Opposite
   journey.legs(@hull, waypoints)
 }
 
+// Gives each cell its own reach, from one distance in radians for each, in the order of the cells.
+pub fn Regions.reaches(self, distances: [F64]) -> Reaches fails ReachesError {
+  reach.for_each_cell(@cells.size, distances)
+}
+
 // Returns the number of the cell that serves a place, which is its owner if the place is covered.
-pub fn Regions.server(self, place: Direction, reach: Reach) -> Size? {
+pub fn Regions.server(self, place: Direction, reach: any CellReach) -> Size? {
+  require reach.fits(@cells.size)
+
   claim if @owner(place) returns cell {
-    spec is_covered = @cells[cell].position.distance_to(place) <= reach.radians
+    spec is_covered = @cells[cell].position.distance_to(place) <= reach.of_cell(cell).radians
     if is_covered { result == cell } else { result is none }
   }
 
   cell = @owner(place)
-  if reach.covers(@cells[cell].position, place) { cell } else { none }
+  if reach.of_cell(cell).covers(@cells[cell].position, place) { cell } else { none }
 }
 
 // The area that's covered in each cell, and the area that isn't covered in any.

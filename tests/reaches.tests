@@ -1,6 +1,6 @@
 // Sites and reaches for the tests of what's within reach.
 
-import globe { Reach, Regions }
+import globe { Reach, Reaches, Regions }
 import math { pi }
 import random { Rng }
 import ./layouts { among, at, awkward_place, divide_among }
@@ -36,10 +36,41 @@ pub fn airports() -> Regions<Int> {
   ])
 }
 
+pub fn degrees_each(regions: Regions<Int>, distances: [F64]) -> Reaches {
+  regions.reaches(distances.map(distance => distance.to_radians()))
+}
+
+pub fn star_reaches() -> Reaches { stars().reaches([arcsecond, 2.0 * arcsecond, 0.0]) }
+
+pub fn airport_reaches() -> Reaches {
+  ranges = [2500.0, 2500.0, 1600.0, 1000.0, 1000.0, 1000.0, 1000.0]
+  airports().reaches(ranges.map(range => range / earth_radius_km))
+}
+
 // Returns a reach whose rims are likely to cross the cells' borders, to touch them, to pass through
 // their corners, or to be nearly a great circle or a point.
 pub fn awkward_reach(regions: Regions<Int>, edit rng: Rng) -> Reach {
-  cell = regions.cells[rng.below(regions.cells.size)]
+  awkward_reach_of(regions, rng.below(regions.cells.size), edit rng)
+}
+
+// Returns a distance for each cell. Some are awkward for that cell, and some are another cell's, or
+// a rounding error from it.
+pub fn awkward_distances(regions: Regions<Int>, edit rng: Rng) -> List<F64> {
+  var distances = List<F64>()
+  for cell in 0..regions.cells.size {
+    distances.push(match rng.below(8) {
+      0 => if rng.chance(0.5) { 0.0 } else { 4.0 }
+      1 => rng.choice(distances) else pi
+      2 => (rng.choice(distances) else pi).nextafter(9.0)
+      else => awkward_reach_of(regions, cell, edit rng).radians
+    })
+  }
+
+  distances
+}
+
+fn awkward_reach_of(regions: Regions<Int>, number: Size, edit rng: Rng) -> Reach {
+  cell = regions.cells[number]
   other = regions.cells[rng.choice(cell.neighbors) else 0]
   halfway = cell.position.distance_to(other.position) / 2.0
   place = awkward_place(regions, edit rng)

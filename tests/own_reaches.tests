@@ -1,0 +1,67 @@
+// A reach for each cell. The tests of one reach check the geometry, so the generated ones here
+// check that each cell gets the answers that its own distance gives as the one reach.
+
+import globe { ReachesError, Regions }
+import random
+import ./layouts { Layout, at, awkward_place, divide_among }
+import ./reaches { awkward_distances, degrees, degrees_each, pair, radians, star_reaches, stars }
+
+// Its first two sites coincide, so it has the cells of `pair`.
+fn pair_from_three() -> Regions<Int> { divide_among([at(0.0, 0.0), at(0.0, 0.0), at(0.0, 90.0)]) }
+
+test "distances are refused unless there's one for each cell" {
+  distances = List.filled(each(0, 1, 3), each(0.1, -0.1))
+  expect pair_from_three().reaches(distances) fails :wrong_count
+}
+
+test "the first distance that's negative or isn't finite is named" {
+  regions = pair_from_three()
+  expect regions.reaches([0.1, each(-0.1, -5e-324)]) fails :negative(1)
+  expect regions.reaches([F64.nan(), F64.infinity()]) fails :not_finite(0)
+  expect regions.reaches([0.0, each(F64.infinity(), -F64.infinity())]) fails :not_finite(1)
+  expect regions.reaches([-0.1, F64.nan()]) fails :negative(0)
+}
+
+expect "{ReachesError.wrong_count}" == "there has to be exactly one reach for each cell"
+expect "{ReachesError.negative(1)}" == "cell 1: a reach can't be negative"
+expect "{ReachesError.not_finite(0)}" == "cell 0: a reach has to be a finite number"
+
+test "each site serves as far as its own reach" {
+  regions = each(pair(), pair_from_three())
+  reaches = degrees_each(regions, [20.0, 40.0])
+  expect regions.server(at(0.0, 25.0), reaches) is none
+  expect regions.server(at(0.0, 55.0), reaches) == 1
+  expect stars().server(at(40.0, 0.0), star_reaches()) == 2
+}
+
+test "a place isn't served by the cell next door, however far that reaches" {
+  reaches = degrees_each(pair(), [50.0, each(70.0, 999.0)])
+  expect pair().server(at(55.0, 50.0), reaches) == 1
+  expect pair().server(at(55.0, 40.0), reaches) is none
+}
+
+test "a place on a border goes by its owner's reach" {
+  regions = divide_among([at(30.0, 0.0), at(-30.0, 0.0)])
+  expect regions.server(at(0.0, 0.0), degrees_each(regions, [40.0, 20.0])) == 0
+  expect regions.server(at(0.0, 0.0), degrees_each(regions, [20.0, 40.0])) is none
+}
+
+test "a reach may be kept in a Frozen or a Box" {
+  (reach, reaches) = (degrees(40.0), degrees_each(pair(), [20.0, 40.0]))
+  expect pair().server(at(0.0, 25.0), Frozen.of(reach)) == 0
+  expect pair().server(at(0.0, 25.0), Box.of(reach)) == 0
+  expect pair().server(at(0.0, 55.0), Frozen.of(reaches)) == 1
+  expect pair().server(at(0.0, 55.0), Box.of(reaches)) == 1
+}
+
+test "a place is served just if its owner's distance would serve it" (layout: Layout, seed: u32) {
+  var rng = random.new(seed)
+  regions = layout.regions(edit rng)
+  distances = awkward_distances(regions, edit rng)
+  reaches = regions.reaches(distances)
+  for _ in 0..8 {
+    place = awkward_place(regions, edit rng)
+    expect regions.server(place, reaches)
+      == regions.server(place, radians(distances[regions.owner(place)]))
+  }
+}
