@@ -284,11 +284,14 @@ pub fn Regions.server(self, place: Direction, reach: any CellReach) -> Size? {
 pub data Areas { covered: List<F64>, uncovered: F64 }
 
 // A wholly covered cell has just its own `area`, and if they all are, `uncovered` is 0.
-pub fn Regions.areas_within(self, reach: Reach) -> Areas {
+pub fn Regions.areas_within(self, reach: any CellReach) -> Areas {
+  require reach.fits(@cells.size)
+
   claim result.covered.size == @cells.size
 
-  cutter = Cutter(reach.radians)
+  var cutter = Cutter(reach.of_cell(0).radians)
   covered = List.filled_by(@cells.size, cell => {
+    cutter.set_reach(reach.of_cell(cell).radians)
     area.covered(cover.of_cell(@hull, @outlines, cell, cutter), cutter.cap, @cells[cell].area)
   })
 
@@ -298,12 +301,12 @@ pub fn Regions.areas_within(self, reach: Reach) -> Areas {
 
 // Returns the edge of a cell's covered part, as a closed chain of arcs with that part on its left.
 // A wholly covered cell has just its borders, and a reach of zero gives no arcs.
-pub fn Regions.outline_within(self, cell: Size, reach: Reach) -> List<Arc> {
-  require cell < @cells.size
+pub fn Regions.outline_within(self, cell: Size, reach: any CellReach) -> List<Arc> {
+  require cell < @cells.size, reach.fits(@cells.size)
 
   claim arc.is_closed(result)
 
-  arc.around(@hull, @outlines, cell, reach.radians)
+  arc.around(@hull, @outlines, cell, reach.of_cell(cell).radians)
 }
 
 // Returns each cell's neighbors within reach, in ascending order. They're the cells that it shares

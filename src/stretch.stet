@@ -125,6 +125,11 @@ pub fn Cutter.new(reach: F64) -> Cutter {
   Cutter { reach, cap: Cap(reach), loose: Cap(reach + slack) }
 }
 
+// A new cutter takes some trigonometry, which this saves while the reach stays the same.
+pub fn Cutter.set_reach(edit self, reach: F64) {
+  if reach != @reach { self = Cutter(reach) }
+}
+
 // Returns the covered stretches of a cell's borders, counterclockwise.
 pub fn Cutter.covered(self, borders: [Stretch]) -> List<Stretch> {
   var found = List<Stretch>()

@@ -4,7 +4,8 @@ import random
 import vectors { Vec3 }
 import ./layouts { Layout, anywhere, at, divide_among, octahedron, on_circle }
 import ./reaches {
-  airports, arcsecond, awkward_reach, degrees, km, north_pole, pair, radians, stars,
+  airport_reaches, airports, arcsecond, awkward_reach, degrees, degrees_each, km, north_pole, pair,
+  pair_from_three, radians, star_reaches, stars,
 }
 
 // Each cell's covered area, and then the uncovered one.
@@ -43,6 +44,31 @@ test "London and Svalbard cover less than the other airports" {
 test "a reach of one arcsecond gives six digits" {
   expect stars().areas_within(radians(arcsecond)).covered.map(area => (area * 1e11).to_fixed(5))
     == ["5.94053", "5.94053", "7.38413"]
+}
+
+test "two sites each cover as far as their own reach" {
+  regions = each(pair(), pair_from_three())
+  expect describe(regions.areas_within(degrees_each(regions, [20.0, 40.0])))
+    == "0.3789224 1.4699861 10.7174621"
+  expect describe(regions.areas_within(degrees_each(regions, [50.0, 70.0])))
+    == "2.1941984 3.5159425 6.8562298"
+  expect regions.areas_within(regions.reaches([4.0, 5.0]))
+    == Areas { covered: [tau, tau], uncovered: 0.0 }
+}
+
+test "the poles cover their whole cells, while the other axes leave their corners" {
+  regions = divide_among(octahedron())
+  areas = regions.areas_within(degrees_each(regions, [55.0, 50.0, 50.0, 50.0, 50.0, 55.0]))
+  expect describe(areas) == "2.0943951 " + "2.0434987 ".repeat(4) + "2.0943951 0.2035858"
+  expect areas.covered[0] == regions.cells[0].area and areas.covered[5] == regions.cells[5].area
+}
+
+test "stars and airports each cover as far as their own reach" {
+  [first, second, third] = stars().areas_within(star_reaches()).covered else panic("there are 3")
+  expect (first * 1e11).to_fixed(5) == "5.94053" and (second * 1e10).to_fixed(5) == "1.94197"
+  expect third == 0.0
+  expect describe(airports().areas_within(airport_reaches()))
+    == "0.4105873 0.4775675 0.1958421 " + "0.0772401 ".repeat(4) + "11.1734132"
 }
 
 // The middle cell is far narrower than the reach, and its width is far below a float's rounding of

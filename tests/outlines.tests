@@ -3,8 +3,8 @@ import math { pi, tau }
 import random
 import ./layouts { Layout, at, divide_among, is_within, octahedron, toward }
 import ./reaches {
-  airports, arcsecond, awkward_reach, degrees, earth_radius_km, km, north_pole, pair, radians,
-  stars,
+  airports, arcsecond, awkward_reach, degrees, degrees_each, earth_radius_km, km, north_pole, pair,
+  pair_from_three, radians, star_reaches, stars,
 }
 
 // Names each arc, with its length in degrees.
@@ -96,6 +96,38 @@ test "two opposite sites have a rim until it reaches their border" {
 test "the least of reaches still has a rim" {
   [rim] = pair().outline_within(0, radians(each(5e-324, 1e-200, 1e-17))) else panic("there's one")
   expect rim.length() > 0.0 and rim.point_at(0.3).distance_to(at(0.0, 0.0)) < 1e-15
+}
+
+test "each cell's rim is at its own distance" {
+  regions = each(pair(), pair_from_three())
+  reaches = degrees_each(regions, [20.0, 40.0])
+  expect describe(regions.outline_within(0, reaches)) == ["rim: 123.12725"]
+  expect describe(regions.outline_within(1, reaches)) == ["rim: 231.40354"]
+}
+
+test "each cell has as much of a border as it reaches itself" {
+  (cell, expected, latitude) = each(
+    (0, "border 1: 49.25424, rim: 225.28626", -24.62712),
+    (1, "border 0: 122.14670, rim: 209.25869", 61.07335),
+  )
+
+  arcs = pair().outline_within(cell, degrees_each(pair(), [50.0, 70.0]))
+  expect describe(arcs).join(", ") == expected
+  expect arcs[0].start().distance_to(at(latitude, 45.0)).to_degrees() < 5e-6
+  expect arcs[0].end().distance_to(at(-latitude, 45.0)).to_degrees() < 5e-6
+}
+
+test "the poles have just their borders, while the other axes have rims too" {
+  (regions, cell) = (divide_among(octahedron()), each(0..6))
+  arcs = regions.outline_within(cell, degrees_each(regions, [55.0, 50.0, 50.0, 50.0, 50.0, 55.0]))
+  expect if cell is 0 | 5 { arcs == border_arcs(regions, cell) } else { arcs.size == 8 }
+}
+
+test "a star with a longer reach has more border, and one with none has no arcs" {
+  (cell, length) = each((0, "1.73205"), (1, "3.87298"))
+  [:border(border), :rim(_)] = stars().outline_within(cell, star_reaches()) else panic("it has two")
+  expect (border.length / arcsecond).to_fixed(5) == length
+  expect stars().outline_within(2, star_reaches()).is_empty()
 }
 
 fn expect_valid_outlines(regions: Regions<Int>, reach: Reach) {

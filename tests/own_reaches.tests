@@ -1,13 +1,14 @@
 // A reach for each cell. The tests of one reach check the geometry, so the generated ones here
 // check that each cell gets the answers that its own distance gives as the one reach.
 
-import globe { ReachesError, Regions }
+import globe { ReachesError }
+import math { pi }
 import random
 import ./layouts { Layout, at, awkward_place, divide_among }
-import ./reaches { awkward_distances, degrees, degrees_each, pair, radians, star_reaches, stars }
-
-// Its first two sites coincide, so it has the cells of `pair`.
-fn pair_from_three() -> Regions<Int> { divide_among([at(0.0, 0.0), at(0.0, 0.0), at(0.0, 90.0)]) }
+import ./reaches {
+  awkward_distances, awkward_reach, degrees, degrees_each, pair, pair_from_three, radians,
+  star_reaches, stars,
+}
 
 test "distances are refused unless there's one for each cell" {
   distances = List.filled(each(0, 1, 3), each(0.1, -0.1))
@@ -63,5 +64,49 @@ test "a place is served just if its owner's distance would serve it" (layout: La
     place = awkward_place(regions, edit rng)
     expect regions.server(place, reaches)
       == regions.server(place, radians(distances[regions.owner(place)]))
+  }
+}
+
+test "a cell's area and outline are those of its own distance" (layout: Layout, seed: u32) {
+  var rng = random.new(seed)
+  regions = layout.regions(edit rng)
+  distances = awkward_distances(regions, edit rng)
+  reaches = regions.reaches(distances)
+  areas = regions.areas_within(reaches)
+  for cell, distance in distances {
+    expect areas.covered[cell] == regions.areas_within(radians(distance)).covered[cell]
+    expect regions.outline_within(cell, reaches) == regions.outline_within(cell, radians(distance))
+  }
+
+  total = math.exact_sum(areas.covered + [areas.uncovered])
+  expect areas.uncovered >= 0.0 and total.is_near(4.0 * pi, 1e-12 + 1e-15 * F64(distances.size))
+}
+
+test "changing one reach changes no other cell's area or outline" (layout: Layout, seed: u32) {
+  var rng = random.new(seed)
+  regions = layout.regions(edit rng)
+  var distances = awkward_distances(regions, edit rng)
+  before = regions.reaches(distances)
+  changed = rng.below(distances.size)
+  distances[changed] = awkward_reach(regions, edit rng).radians
+  after = regions.reaches(distances)
+  (areas_before, areas_after) = (regions.areas_within(before), regions.areas_within(after))
+  for cell in 0..distances.size {
+    if cell == changed { continue }
+    expect areas_after.covered[cell] == areas_before.covered[cell]
+    expect regions.outline_within(cell, after) == regions.outline_within(cell, before)
+  }
+}
+
+test "the same distance for every cell gives the answers of one reach" (layout: Layout, seed: u32) {
+  var rng = random.new(seed)
+  regions = layout.regions(edit rng)
+  reach = awkward_reach(regions, edit rng)
+  reaches = regions.reaches(regions.cells.map(_ => reach.radians))
+  expect regions.areas_within(reaches) == regions.areas_within(reach)
+  for cell in 0..regions.cells.size {
+    place = awkward_place(regions, edit rng)
+    expect regions.server(place, reaches) == regions.server(place, reach)
+    expect regions.outline_within(cell, reaches) == regions.outline_within(cell, reach)
   }
 }

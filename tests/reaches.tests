@@ -18,6 +18,11 @@ pub fn north_pole() -> Regions<Int> { divide_among([at(90.0, 0.0)]) }
 
 pub fn pair() -> Regions<Int> { divide_among([at(0.0, 0.0), at(0.0, 90.0)]) }
 
+// Its first two sites coincide, so it has the cells of `pair`.
+pub fn pair_from_three() -> Regions<Int> {
+  divide_among([at(0.0, 0.0), at(0.0, 0.0), at(0.0, 90.0)])
+}
+
 // The first two are an arcsecond apart, across the date line.
 pub fn stars() -> Regions<Int> {
   divide_among([at(0.0, 180.0 - 0.5 / 3600.0), at(0.0, 0.5 / 3600.0 - 180.0), at(40.0, 0.0)])
