@@ -310,8 +310,10 @@ pub fn Regions.outline_within(self, cell: Size, reach: any CellReach) -> List<Ar
 }
 
 // Returns each cell's neighbors within reach, in ascending order. They're the cells that it shares
-// a covered stretch of border with, and not just a point.
-pub fn Regions.neighbors_within(self, reach: Reach) -> List<List<Size>> {
+// a covered stretch of border with, and not just a point. Both cells have to reach that border.
+pub fn Regions.neighbors_within(self, reach: any CellReach) -> List<List<Size>> {
+  require reach.fits(@cells.size)
+
   claim result.size == @cells.size
 
   // They're mutual and in order, and no cell is its own.
@@ -321,9 +323,18 @@ pub fn Regions.neighbors_within(self, reach: Reach) -> List<List<Size>> {
     }
   }
 
-  cutter = Cutter(reach.radians)
+  var cutter = Cutter(reach.of_cell(0).radians)
   neighbors.from_borders(List.filled_by(@cells.size, cell => {
-    var across = cutter.covered(stretch.of_cell(@hull, @outlines, cell)).map(each => each.neighbor)
+    cutter.set_reach(reach.of_cell(cell).radians)
+    borders = stretch.of_cell(@hull, @outlines, cell)
+    var across = cutter.covered(borders).filter_map(each => {
+      // A border is as far from one cell's position as from the other's, so it can be cut at the
+      // neighbor's reach from this side.
+      theirs = reach.of_cell(each.neighbor).radians
+      is_shared = theirs == cutter.reach or Cutter(theirs).covers_any_of(borders[each.border])
+      if is_shared { each.neighbor } else { none }
+    })
+
     across.dedup()  // One border can have two covered stretches.
     across
   }))

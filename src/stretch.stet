@@ -155,6 +155,8 @@ pub fn Cutter.covered(self, borders: [Stretch]) -> List<Stretch> {
   found
 }
 
+pub fn Cutter.covers_any_of(self, border: Stretch) -> Bool { not @covered([border]).is_empty() }
+
 // A piece of negligible length only touches the cap, and is left out.
 fn Stretch.add_piece(self, start: F64, end: F64, edit found: List<Stretch>) {
   if 2.0 * (end - start) <= negligible_length * max(1.0 + start * end, 0.0) { return }

@@ -2,7 +2,8 @@ import math { pi }
 import random
 import ./layouts { Layout, at, divide_among, octahedron }
 import ./reaches {
-  airports, arcsecond, awkward_reach, degrees, km, north_pole, pair, radians, stars,
+  airport_reaches, airports, arcsecond, awkward_reach, degrees, degrees_each, km, north_pole, pair,
+  pair_from_three, radians, star_reaches, stars,
 }
 
 test "a lone cell has no neighbor within any reach" {
@@ -22,6 +23,26 @@ test "the six axes have all their neighbors within 50 degrees" {
 test "only the close stars, and the close airports, are neighbors within reach" {
   expect stars().neighbors_within(radians(arcsecond)) == [[1], [0], []]
   expect airports().neighbors_within(km(2000.0)) == [[2], [], [0], [], [], [], []]
+}
+
+test "cells with their own reaches are neighbors if both pass their border" {
+  regions = each(pair(), pair_from_three())
+  expect regions.neighbors_within(degrees_each(regions, [20.0, 40.0])) == [[], []]
+  expect regions.neighbors_within(degrees_each(regions, [50.0, 70.0])) == [[1], [0]]
+}
+
+test "cells aren't neighbors within reach if only one passes their border" {
+  (short, long) = (each(0.0, 20.0, 44.99999999999), each(50.0, 999.0))
+  expect pair().neighbors_within(degrees_each(pair(), [short, long])) == [[], []]
+  expect pair().neighbors_within(degrees_each(pair(), [long, short])) == [[], []]
+}
+
+test "the axes, stars and airports keep their neighbors within their own reaches" {
+  regions = divide_among(octahedron())
+  expect regions.neighbors_within(degrees_each(regions, [55.0, 50.0, 50.0, 50.0, 50.0, 55.0]))
+    == regions.cells.map(cell => cell.neighbors)
+  expect stars().neighbors_within(star_reaches()) == [[1], [0], []]
+  expect airports().neighbors_within(airport_reaches()) == [[2], [], [0], [], [], [], []]
 }
 
 // The first and last are 20° from their midpoint, but it's in the middle cell.

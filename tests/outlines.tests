@@ -3,8 +3,8 @@ import math { pi, tau }
 import random
 import ./layouts { Layout, at, divide_among, is_within, octahedron, toward }
 import ./reaches {
-  airports, arcsecond, awkward_reach, degrees, degrees_each, earth_radius_km, km, north_pole, pair,
-  pair_from_three, radians, star_reaches, stars,
+  airports, arcsecond, awkward_reach, degrees, degrees_each, earth_radius_km, km, neighbor_of,
+  north_pole, pair, pair_from_three, radians, star_reaches, stars,
 }
 
 // Names each arc, with its length in degrees.
@@ -159,10 +159,6 @@ fn expect_valid_outlines(regions: Regions<Int>, reach: Reach) {
 
     expect across.keys().sorted() == within[number]
   }
-}
-
-fn neighbor_of(arc: Arc) -> Size? {
-  if arc is :border(border) { border.neighbor } else { none }
 }
 
 test "an outline is closed, covered, and on its cell's borders or its rim" (

@@ -6,8 +6,8 @@ import math { pi }
 import random
 import ./layouts { Layout, at, awkward_place, divide_among }
 import ./reaches {
-  awkward_distances, awkward_reach, degrees, degrees_each, pair, pair_from_three, radians,
-  star_reaches, stars,
+  awkward_distances, awkward_reach, degrees, degrees_each, neighbor_of, pair, pair_from_three,
+  radians, star_reaches, stars,
 }
 
 test "distances are refused unless there's one for each cell" {
@@ -82,6 +82,21 @@ test "a cell's area and outline are those of its own distance" (layout: Layout, 
   expect areas.uncovered >= 0.0 and total.is_near(4.0 * pi, 1e-12 + 1e-15 * F64(distances.size))
 }
 
+test "cells are neighbors just if each one's outline has the other" (layout: Layout, seed: u32) {
+  var rng = random.new(seed)
+  regions = layout.regions(edit rng)
+  reaches = regions.reaches(awkward_distances(regions, edit rng))
+  across = List.filled_by(regions.cells.size, cell => {
+    regions.outline_within(cell, reaches).filter_map(arc => neighbor_of(arc))
+  })
+
+  for cell, neighbors in regions.neighbors_within(reaches) {
+    expect neighbors == regions.cells[cell].neighbors.filter(other => {
+      across[cell].has(other) and across[other].has(cell)
+    })
+  }
+}
+
 test "changing one reach changes no other cell's area or outline" (layout: Layout, seed: u32) {
   var rng = random.new(seed)
   regions = layout.regions(edit rng)
@@ -104,6 +119,7 @@ test "the same distance for every cell gives the answers of one reach" (layout: 
   reach = awkward_reach(regions, edit rng)
   reaches = regions.reaches(regions.cells.map(_ => reach.radians))
   expect regions.areas_within(reaches) == regions.areas_within(reach)
+  expect regions.neighbors_within(reaches) == regions.neighbors_within(reach)
   for cell in 0..regions.cells.size {
     place = awkward_place(regions, edit rng)
     expect regions.server(place, reaches) == regions.server(place, reach)

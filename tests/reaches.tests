@@ -1,6 +1,6 @@
 // Sites and reaches for the tests of what's within reach.
 
-import globe { Reach, Reaches, Regions }
+import globe { Arc, Reach, Reaches, Regions }
 import math { pi }
 import random { Rng }
 import ./layouts { among, at, awkward_place, divide_among }
@@ -50,6 +50,10 @@ pub fn star_reaches() -> Reaches { stars().reaches([arcsecond, 2.0 * arcsecond, 
 pub fn airport_reaches() -> Reaches {
   ranges = [2500.0, 2500.0, 1600.0, 1000.0, 1000.0, 1000.0, 1000.0]
   airports().reaches(ranges.map(range => range / earth_radius_km))
+}
+
+pub fn neighbor_of(arc: Arc) -> Size? {
+  if arc is :border(border) { border.neighbor } else { none }
 }
 
 // Returns a reach whose rims are likely to cross the cells' borders, to touch them, to pass through
