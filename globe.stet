@@ -342,8 +342,10 @@ pub fn Regions.neighbors_within(self, reach: any CellReach) -> List<List<Size>> 
 
 // Returns the legs of `journey`, split wherever it goes out of reach or comes back. Only touching a
 // rim makes no leg, but each waypoint has its own mark, if need be by a leg of no length.
-pub fn Regions.journey_within(self, waypoints: [Direction], reach: Reach) -> List<MarkedLeg>
+pub fn Regions.journey_within(self, waypoints: [Direction], reach: any CellReach) -> List<MarkedLeg>
     fails OppositeWaypoints {
+  require reach.fits(@cells.size)
+
   claim fails == any index in 0..waypoints.size - 1 {
     waypoints[index].distance_to(waypoints[index + 1]) >= pi - 1e-12
   }
@@ -365,7 +367,7 @@ pub fn Regions.journey_within(self, waypoints: [Direction], reach: Reach) -> Lis
   claim if succeeds {
     every index, waypoint in waypoints {
       if @owner(waypoint) returns cell {
-        spec is_covered = @cells[cell].position.distance_to(waypoint) <= reach.radians
+        spec is_covered = @cells[cell].position.distance_to(waypoint) <= reach.of_cell(cell).radians
         spec distance = journey.distance_along(waypoints, index)
         marked_journey.is_marked_at(result, cell, is_covered, distance)
       }

@@ -5,7 +5,7 @@ import ./course { Course, Run }
 import ./direction { Direction }
 import ./hull { Hull }
 import ./journey { Leg, OppositeWaypoints, distance_along }
-import ./reach { Reach }
+import ./reach { CellReach }
 
 // The part of a journey that's in one cell, and is either all covered or all uncovered.
 pub data MarkedLeg {
@@ -21,7 +21,7 @@ pub data MarkedLeg {
 
 pub fn MarkedLeg.length(self) -> F64 { @exit_distance - @entry_distance }
 
-pub fn legs(hull: Hull, waypoints: [Direction], reach: Reach) -> List<MarkedLeg>
+pub fn legs(hull: Hull, waypoints: [Direction], reach: any CellReach) -> List<MarkedLeg>
     fails OppositeWaypoints {
   claim fails == any index in 0..waypoints.size - 1 {
     waypoints[index].distance_to(waypoints[index + 1]) >= pi - 1e-12
@@ -40,7 +40,7 @@ pub fn legs(hull: Hull, waypoints: [Direction], reach: Reach) -> List<MarkedLeg>
   claim if succeeds {
     every index, waypoint in waypoints {
       if hull.nearest(waypoint) returns cell {
-        spec is_covered = reach.covers(hull.points[cell].direction, waypoint)
+        spec is_covered = reach.of_cell(cell).covers(hull.points[cell].direction, waypoint)
         is_marked_at(result, cell, is_covered, distance_along(waypoints, index))
       }
     }
@@ -48,7 +48,8 @@ pub fn legs(hull: Hull, waypoints: [Direction], reach: Reach) -> List<MarkedLeg>
 
   start = waypoints.first() else return []
   cell = hull.nearest(start)
-  var trail = Trail.starting(cell, reach.covers(hull.points[cell].direction, start), start)
+  is_start_covered = reach.of_cell(cell).covers(hull.points[cell].direction, start)
+  var trail = Trail.starting(cell, is_start_covered, start)
   for index in 1..waypoints.size {
     invariant every passed in 0..index - 1 {
       not waypoints[passed].distance_to(waypoints[passed + 1]) >= pi - 1e-12
@@ -56,7 +57,8 @@ pub fn legs(hull: Hull, waypoints: [Direction], reach: Reach) -> List<MarkedLeg>
 
     invariant every passed in 0..index {
       if hull.nearest(waypoints[passed]) returns owner {
-        spec is_covered = reach.covers(hull.points[owner].direction, waypoints[passed])
+        spec is_covered =
+          reach.of_cell(owner).covers(hull.points[owner].direction, waypoints[passed])
         is_marked_at(trail.legs, owner, is_covered, distance_along(waypoints, passed))
       }
     }
@@ -149,17 +151,18 @@ fn Trail.starting(cell: Size, is_covered: Bool, start: Direction) -> Trail {
 fn Trail.last(self) -> MarkedLeg { @legs[@legs.size - 1] }
 
 // Goes on to the next waypoint, by the legs of the journey to it from the last one.
-fn Trail.travel(edit self, hull: Hull, stage: [Leg], reach: Reach) {
+fn Trail.travel(edit self, hull: Hull, stage: [Leg], reach: any CellReach) {
   proved require stage.size > 0 and journey.is_unbroken(stage) and journey.runs_forward(stage)
 
   spec goal = stage[stage.size - 1]
   claim continues(@legs, old @legs)
   claim @last().exit == goal.exit and @last().cell == goal.cell
-  claim @last().is_covered == reach.covers(hull.points[goal.cell].direction, goal.exit)
+  claim @last().is_covered
+    == reach.of_cell(goal.cell).covers(hull.points[goal.cell].direction, goal.exit)
   claim identical(@last().exit_distance, (old self).last().exit_distance + goal.exit_distance)
 
   end = stage[stage.size - 1]
-  is_end_covered = reach.covers(hull.points[end.cell].direction, end.exit)
+  is_end_covered = reach.of_cell(end.cell).covers(hull.points[end.cell].direction, end.exit)
   course = Course(stage[0].entry, end.exit)
   traveled = @last().exit_distance
   for index, leg in stage {
@@ -172,7 +175,7 @@ fn Trail.travel(edit self, hull: Hull, stage: [Leg], reach: Reach) {
     // A leg that's all on the rim could have either mark, so it takes one that adds no other leg.
     rim_mark = if index == stage.size - 1 { is_end_covered } else { @last().is_covered }
     site = hull.points[leg.cell].direction
-    runs = course.runs(leg.entry_distance, leg.exit_distance, site, reach.radians)
+    runs = course.runs(leg.entry_distance, leg.exit_distance, site, reach.of_cell(leg.cell).radians)
     @follow(leg, runs, rim_mark, course, traveled)
   }
 

@@ -1,10 +1,11 @@
-import globe { Direction, Leg, MarkedLeg, OppositeWaypoints, Reach, Regions }
+import globe { Direction, Leg, MarkedLeg, OppositeWaypoints, Regions }
 import math { pi }
 import random { Rng }
+import /src/reach { CellReach }
 import ./layouts { Layout, anywhere, at, awkward_place, divide_among, near, on_circle, toward }
 import ./reaches {
-  airports, arcsecond, awkward_reach, degrees, earth_radius_km, km, north_pole, pair, radians,
-  stars,
+  airport_reaches, airports, arcsecond, awkward_distances, awkward_reach, degrees, degrees_each,
+  earth_radius_km, km, north_pole, pair, pair_from_three, radians, stars,
 }
 
 // Gives each leg's cell, a + if it's covered or else a -, and how far the journey has then gone.
@@ -99,6 +100,44 @@ test "a waypoint on the rim has its own mark, and the way there has the other" {
   ) == "0+ 10, 0- 10, 0+ 20"
 }
 
+test "a journey goes by the reach of the cell that it's in" {
+  regions = each(pair(), pair_from_three())
+  legs = regions.journey_within([at(0.0, 0.0), at(0.0, 90.0)], degrees_each(regions, [20.0, 40.0]))
+  expect describe(legs) == "0+ 20, 0- 45, 1- 50, 1+ 90"
+}
+
+test "a journey's mark can change just where it crosses a border" {
+  waypoints = [at(55.0, 50.0), at(55.0, 40.0), at(0.0, 40.0)]
+  legs = pair().journey_within(waypoints, degrees_each(pair(), [50.0, 70.0]))
+  expect describe(legs) == "1+ 2.9, 0- 27.8, 0+ 60.7"
+  expect legs.map(leg => leg.exit_distance.to_degrees().to_fixed(5))
+    == ["2.86544", "27.77604", "60.73088"]
+  expect legs.map(leg => "{leg.exit.latitude().round_to(5)} {leg.exit.longitude().round_to(5)}")
+    == ["55.10257 45", "32.95484 40", "0 40"]
+}
+
+test "a rim that ends at a border makes no leg, whatever the reach on the other side" {
+  waypoints = [at(0.0, 0.0), at(0.0, 90.0)]
+  expect describe(pair().journey_within(waypoints, degrees_each(pair(), [45.0, 20.0])))
+    == "0+ 45, 1- 70, 1+ 90"
+  expect describe(pair().journey_within(waypoints, degrees_each(pair(), [20.0, 45.0])))
+    == "0+ 20, 0- 45, 1+ 90"
+}
+
+test "a journey along a border, or a waypoint on one, goes by its owner's reach" {
+  regions = divide_among([at(30.0, 0.0), at(-30.0, 0.0)])
+  reaches = degrees_each(regions, [20.0, 60.0])
+  expect describe(regions.journey_within([at(0.0, -10.0), at(0.0, 10.0)], reaches)) == "0- 20"
+  expect describe(regions.journey_within([at(-10.0, 0.0), at(0.0, 0.0), at(-10.0, 0.0)], reaches))
+    == "1+ 10, 0- 10, 1+ 20"
+}
+
+test "the flight from London to Tokyo leaves London's reach at Svalbard's border" {
+  legs = airports().journey_within([at(51.47, -0.45), at(35.55, 139.78)], airport_reaches())
+  expect describe(legs, earth_radius_km)
+    == "0+ 1666.7, 2- 1767.8, 2+ 3847.8, 2- 6099.6, 1- 7091.3, 1+ 9591.3"
+}
+
 fn joined(legs: [MarkedLeg]) -> List<Leg> {
   var found = List<Leg>()
   for MarkedLeg { cell, entry, exit, entry_distance, exit_distance, .. } in legs {
@@ -113,7 +152,11 @@ fn joined(legs: [MarkedLeg]) -> List<Leg> {
 }
 
 // Some waypoints are on a border, a rim or both, and some are repeated or nearly opposite.
-fn awkward_waypoints(regions: Regions<Int>, reach: Reach, edit rng: Rng) -> List<Direction> {
+fn awkward_waypoints(
+  regions: Regions<Int>,
+  reach: any CellReach,
+  edit rng: Rng,
+) -> List<Direction> {
   var waypoints: List<Direction> = [awkward_place(regions, edit rng)]
   for _ in 0..=rng.below(4) {
     cell = rng.below(regions.cells.size)
@@ -133,7 +176,11 @@ fn awkward_waypoints(regions: Regions<Int>, reach: Reach, edit rng: Rng) -> List
 test "a journey with a reach is the one without it, split further" (layout: Layout, seed: u32) {
   var rng = random.new(seed)
   regions = layout.regions(edit rng)
-  reach = awkward_reach(regions, edit rng)
+  expect_split_further(regions, awkward_reach(regions, edit rng), edit rng)
+  expect_split_further(regions, regions.reaches(awkward_distances(regions, edit rng)), edit rng)
+}
+
+fn expect_split_further(regions: Regions<Int>, reach: any CellReach, edit rng: Rng) {
   waypoints = awkward_waypoints(regions, reach, edit rng)
   plain = regions.journey(waypoints) catch _ {
     expect regions.journey_within(waypoints, reach) fails OppositeWaypoints { .. }
@@ -162,7 +209,11 @@ test "a journey with a reach is the one without it, split further" (layout: Layo
 test "a leg is on the route, and is covered just if its places are" (layout: Layout, seed: u32) {
   var rng = random.new(seed)
   regions = layout.regions(edit rng)
-  reach = awkward_reach(regions, edit rng)
+  expect_true_marks(regions, awkward_reach(regions, edit rng), edit rng)
+  expect_true_marks(regions, regions.reaches(awkward_distances(regions, edit rng)), edit rng)
+}
+
+fn expect_true_marks(regions: Regions<Int>, reach: any CellReach, edit rng: Rng) {
   waypoints = awkward_waypoints(regions, reach, edit rng)
   (start, end) = (waypoints[waypoints.size - 2], waypoints[waypoints.size - 1])
   length = start.distance_to(end)
@@ -177,8 +228,22 @@ test "a leg is on the route, and is covered just if its places are" (layout: Lay
     // The ends of a leg of nearly half a turn say too little about the places between them.
     for step in 0..=16 by (if leg.length() < 3.0 { 1 } else { 16 }) {
       place = toward(leg.entry.vector().mix(leg.exit.vector(), F64(step) / 16.0))
-      beyond = place.distance_to(regions.cells[leg.cell].position) - reach.radians
+      beyond = place.distance_to(regions.cells[leg.cell].position) - reach.of_cell(leg.cell).radians
       expect if leg.is_covered { beyond < 3e-14 } else { beyond > -3e-14 }
     }
   }
+}
+
+test "the same distance for every cell gives the journey of one reach" (layout: Layout, seed: u32) {
+  var rng = random.new(seed)
+  regions = layout.regions(edit rng)
+  reach = awkward_reach(regions, edit rng)
+  reaches = regions.reaches(regions.cells.map(_ => reach.radians))
+  waypoints = awkward_waypoints(regions, reach, edit rng)
+  legs = regions.journey_within(waypoints, reach) catch error {
+    expect regions.journey_within(waypoints, reaches) fails OppositeWaypoints { index: error.index }
+    return
+  }
+
+  expect regions.journey_within(waypoints, reaches) == legs
 }
