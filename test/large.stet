@@ -1,9 +1,10 @@
 // Divides the sphere among many sites in each of several layouts, checks the result, and prints how
 // long each part took. An argument sets the number of sites.
 
-import globe { Direction, Reach, Regions, Site }
+import globe { Direction, Reach, Reaches, Regions, Site }
 import math { pi }
 import random { Rng }
+import /src/reach { CellReach }
 
 type Layout = scattered | town | grid | ring | ring_and_pole | tilted_ring | repeats
 
@@ -85,28 +86,77 @@ fn check_reaches(regions: Regions<Int>, waypoints: [Direction]) -> Duration {
   slowest
 }
 
+// Gives each cell a reach that's about as far as one of its corners, so that it cuts across its
+// borders and differs from the next cell's. Returns how long the areas took.
+fn check_own_reaches(regions: Regions<Int>, places: [Direction], edit rng: Rng) -> Duration {
+  distances = regions.cells.map(cell => {
+    cell.position.distance_to(cell.corners[0]) * (0.8 + 0.3 * rng.float())
+  })
+
+  reaches = regions.reaches(distances)
+  areas = regions.areas_within(reaches)
+  total = math.exact_sum(areas.covered) + areas.uncovered
+  if not total.is_near(4.0 * pi, 1e-12 + 1e-15 * F64(regions.cells.size)) {
+    fail Wrong { problem: "with a reach for each cell, the areas add up to {total}" }
+  }
+
+  check_neighbors(regions, reaches)
+  if regions.journey_within(places[499..502], reaches).any(leg => not (leg.length() >= 0.0)) {
+    fail Wrong { problem: "a journey runs backwards with a reach for each cell" }
+  }
+
+  owner_time = best_time(() => { _ = places.map(place => regions.owner(place)) })
+  server_time = best_time(() => { _ = places.map(place => regions.server(place, reaches)) })
+  if server_time > owner_time * 3 + 1ms {
+    fail Wrong { problem: "servers took {server_time}, and owners just {owner_time}" }
+  }
+
+  time_areas(regions, reaches)
+}
+
 // Takes the best of three, so that a busy machine doesn't fail the check.
-fn time_areas(regions: Regions<Int>, reach: Reach) -> Duration {
+fn best_time(work: fn() fails Wrong) -> Duration {
   var best = 24h
   for _ in 0..3 {
     started = Clock.monotonic()
-    if regions.areas_within(reach).uncovered < 0.0 { fail Wrong { problem: "an area is negative" } }
+    work()
     best = min(best, Clock.monotonic() - started)
   }
 
   best
 }
 
+fn time_areas(regions: Regions<Int>, reach: any CellReach) -> Duration {
+  best_time(() => {
+    if regions.areas_within(reach).uncovered < 0.0 { fail Wrong { problem: "an area is negative" } }
+  })
+}
+
+// Returns the cells across the borders in a cell's outline, in ascending order.
+fn across_outline(regions: Regions<Int>, cell: Size, reach: any CellReach) -> List<Size> {
+  var across = regions.outline_within(cell, reach).filter_map(arc => {
+    if arc is :border(border) { border.neighbor } else { none }
+  })
+
+  across.sort()
+  across.dedup()
+  across
+}
+
 fn check_outlines(regions: Regions<Int>, reach: Reach) {
   for cell, neighbors in regions.neighbors_within(reach) {
-    var across = regions.outline_within(cell, reach).filter_map(arc => {
-      if arc is :border(border) { border.neighbor } else { none }
-    })
-
-    across.sort()
-    across.dedup()
-    if across != neighbors {
+    if across_outline(regions, cell, reach) != neighbors {
       fail Wrong { problem: "cell {cell}'s outline has other neighbors" }
+    }
+  }
+}
+
+fn check_neighbors(regions: Regions<Int>, reaches: Reaches) {
+  across =
+    List.filled_by(regions.cells.size, cell => Set.of(across_outline(regions, cell, reaches)))
+  for cell, neighbors in regions.neighbors_within(reaches) {
+    if across[cell].keys().filter(other => across[other].has(cell)) != neighbors {
+      fail Wrong { problem: "cell {cell}'s neighbors aren't those that both outlines have" }
     }
   }
 }
@@ -145,8 +195,10 @@ fn run(layout: Layout, count: Size) {
   }
 
   area_time = check_reaches(regions, waypoints)
-  if area_time > divided - started {
-    fail Wrong { problem: "the areas took {area_time}, which is longer than dividing did" }
+  own_area_time = check_own_reaches(regions, places, edit rng)
+  slowest = max(area_time, own_area_time)
+  if slowest > divided - started {
+    fail Wrong { problem: "the areas took {slowest}, which is longer than dividing did" }
   }
 
   times = [
@@ -154,6 +206,7 @@ fn run(layout: Layout, count: Size) {
     "{places.size} owners in {searched - divided}",
     "{legs.size} legs in {traveled - searched}",
     "covered areas in {area_time}",
+    "or {own_area_time} with a reach for each cell",
   ]
 
   Console.print("{layout.name}: {times.join(", ")}")
