@@ -264,8 +264,28 @@ pub fn Regions.journey(self, waypoints: [Direction]) -> List<Leg> fails Opposite
 
 // Gives each cell its own reach, from one distance in radians for each, in the order of the cells.
 pub fn Regions.reaches(self, distances: [F64]) -> Reaches fails ReachesError {
+  claim (fails :wrong_count) == (distances.size != @cells.size)
+  claim succeeds == (distances.size == @cells.size and distances.all(each => is_distance(each)))
+
+  // The failure names the first cell whose distance is refused, and says why.
+  claim if fails :not_finite(cell) {
+    distances.find_where(each => not is_distance(each)) == cell and not distances[cell].is_finite()
+  }
+
+  claim if fails :negative(cell) {
+    distances.find_where(each => not is_distance(each)) == cell and distances[cell] < 0.0
+  }
+
+  // Each cell's reach is its own distance.
+  claim if succeeds {
+    result.fits(@cells.size)
+      and every cell, distance in distances { identical(result.of_cell(cell).radians, distance) }
+  }
+
   reach.for_each_cell(@cells.size, distances)
 }
+
+spec fn is_distance(radians: F64) -> Bool { radians >= 0.0 and radians.is_finite() }
 
 // Returns the number of the cell that serves a place, which is its owner if the place is covered.
 pub fn Regions.server(self, place: Direction, reach: any CellReach) -> Size? {
@@ -289,14 +309,23 @@ pub fn Regions.areas_within(self, reach: any CellReach) -> Areas {
 
   claim result.covered.size == @cells.size
 
+  // A cell's area goes by its own reach alone.
+  claim every cell, found in result.covered {
+    identical(found, @covered_area(cell, Cutter(reach.of_cell(cell).radians)))
+  }
+
   var cutter = Cutter(reach.of_cell(0).radians)
   covered = List.filled_by(@cells.size, cell => {
     cutter.set_reach(reach.of_cell(cell).radians)
-    area.covered(cover.of_cell(@hull, @outlines, cell, cutter), cutter.cap, @cells[cell].area)
+    @covered_area(cell, cutter)
   })
 
   uncovered = List.filled_by(@cells.size, cell => @cells[cell].area - covered[cell])
   Areas { covered, uncovered: math.exact_sum(uncovered) }
+}
+
+fn Regions.covered_area(self, cell: Size, cutter: Cutter) -> F64 {
+  area.covered(cover.of_cell(@hull, @outlines, cell, cutter), cutter.cap, @cells[cell].area)
 }
 
 // Returns the edge of a cell's covered part, as a closed chain of arcs with that part on its left.

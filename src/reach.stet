@@ -74,7 +74,12 @@ pub trait CellReach {
 
 pub Reach is CellReach {
   fn fits(self, _cells: Size) -> Bool { true }
-  fn of_cell(self, _cell: Size) -> Reach { self }
+
+  fn of_cell(self, _cell: Size) -> Reach {
+    claim identical(result.radians, @radians)
+
+    self
+  }
 }
 
 pub Reaches is CellReach {

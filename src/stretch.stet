@@ -116,6 +116,7 @@ pub fn Stretch.area(self) -> F64 { @offset().area_between(@start, @end) + tau * 
 
 // Cuts borders off at a reach. A border is left whole if it's within the `loose` cap.
 pub type Cutter { pub readonly reach: F64, pub readonly cap: Cap, loose: Cap }
+  claim identical(@cap, Cap(@reach)) and identical(@loose, Cap(@reach + slack))
 
 // Merging can move a corner toward one site and away from another. This allows for both and for
 // rounding, so that the worst-served place's distance leaves every border whole.
@@ -127,7 +128,9 @@ pub fn Cutter.new(reach: F64) -> Cutter {
 
 // A new cutter takes some trigonometry, which this saves while the reach stays the same.
 pub fn Cutter.set_reach(edit self, reach: F64) {
-  if reach != @reach { self = Cutter(reach) }
+  claim identical(self, Cutter(reach))
+
+  if reach.bits() != @reach.bits() { self = Cutter(reach) }
 }
 
 // Returns the covered stretches of a cell's borders, counterclockwise.
