@@ -29,5 +29,4 @@
 - A journey only touches a rim unless it gets more than 1e-14 radians past it. If its whole way through a cell is that close to the rim, it keeps the mark that it had, or takes the next waypoint's if that waypoint ends it.
 - A covered piece of a border, or a stretch of rim between two borders, counts as a point if it's no more than 1e-14 radians long. A border is wholly covered if none of it is more than 3e-14 radians beyond the reach.
 - A wholly covered cell keeps its own area, even if it's so narrow that this has fewer than six digits. The owner has settled that.
-- Distances for each cell are refused for their count before any of them is looked at. Minus infinity is refused as not finite. Once they're accepted, passing them to regions with another number of cells is the caller's mistake, and panics.
-- A border is in the outline of each cell that reaches it, though only one of them owns it. So where two reaches differ, a place on a covered border, or on a covered leg along it, may be served by nobody.
+- Among distances for each cell, minus infinity is refused as not finite, as it is for one reach.

@@ -1,5 +1,5 @@
 # globe
-Divides a sphere into the regions nearest each of your sites (a spherical Voronoi diagram). It gives each cell's corners, borders, area and neighbors, says which cell a place is in, and lists the cells that a journey crosses. If your sites have a range, it says [what's within reach](#a-reach) and what's left out. The poles and the date line need no care.
+Divides a sphere into the regions nearest each of your sites (a spherical Voronoi diagram). It gives each cell's corners, borders, area and neighbors, says which cell a place is in, and lists the cells that a journey crosses. If your sites have a range, or [each has its own](#a-reach-for-each-cell), it says [what's within reach](#a-reach) and what's left out. The poles and the date line need no care.
 
 Add it to a program with `stet add PATH/TO/THIS/FOLDER local/globe`, and then:
 
@@ -41,7 +41,7 @@ Latitudes and longitudes are in degrees. Lengths are in radians and areas in ste
 One site owns the whole sphere. Two have a half each, with no corners, and a whole circle as their border. Sites on one circle have cells like the segments of an orange, with two corners each. If rounding moves them off their circle, they can have [more](#ties).
 
 ## A reach
-A reach is one distance, the same for every cell. A place is covered if `distance_to` puts it no farther than that from its owner's position. Pass a reach to regions that are already divided, and try as many as you like:
+A `Reach` is one distance, the same for every cell. A place is covered if `distance_to` puts it no farther than that from its owner's position. Pass a reach to regions that are already divided, and try as many as you like:
 
 ```stet
 reach = globe.Reach.from_radians(2000.0 / 6371.0)  // 2,000 km on Earth
@@ -62,10 +62,27 @@ if regions.server(Direction.from_degrees(-90.0, 0.0), reach) is none {
 
 Outlines and journeys agree with `server`, except within about 5e-14 radians of the rim. Likewise, the worst-served place's distance leaves no rim and no uncovered area, but another place can measure up to 3e-14 farther from its owner.
 
+## A reach for each cell
+To give each cell its own reach, pass `regions.reaches` one distance for each cell, in the order of `regions.cells`. Coincident sites have one cell, and so one distance. Every call that takes a `Reach` also takes the `Reaches` that this returns:
+
+```stet
+reaches = regions.reaches([2500.0, 2500.0, 1000.0].map(km => km / 6371.0))
+areas = regions.areas_within(reaches)
+```
+
+It fails with `:wrong_count` unless there's exactly one distance for each cell, and otherwise with `:negative(cell)` or `:not_finite(cell)` for the first bad one. Zero is allowed, and π or more covers the whole cell. It goes through every distance, so keep its answer.
+
+Cells don't move. A place is served by its owner or by nobody, however far the cell next door reaches. So where two cells' reaches differ:
+- Each one's outline has as much of their border as it reaches itself. A place on that border is served only if its owner reaches it, so at a border, too, rounding can decide whether a place is served.
+- They're neighbors within reach only if both outlines have some of that border, which keeps the lists mutual.
+- A journey's mark can change right where it crosses that border.
+
+Changing one cell's reach changes no other cell's covered area or outline, and the same distance for every cell gives exactly the answers of one reach.
+
 ## Precision and speed
 Each place is rounded once, by about 1e-15 radians at most, to a point that's exactly on the sphere. From there, the hull, owners and the order of crossings are decided exactly, so sites can be millimeters apart on Earth. Corners are good to about 1e-14 radians. The areas add up to 4π within 1e-12, plus 1e-15 for each cell. So do the covered areas with the uncovered one, and a longer reach never covers less by more than that. A reach of one arcsecond gives areas that are good to six digits, but a wholly covered cell keeps its own area, and no covered area exceeds that. Its own may have fewer digits if the cell is under about 1e-8 radians wide.
 
-On one core, a million scattered sites took 7 seconds and 1 GB, and `owner` then took 7 microseconds. It's about as quick among sites along a curve. A million on one circle took 15 to 60 seconds to divide. `owner` and `journey` look at every neighbor of the cells that they pass, so they're slower near a cell that has thousands, as one can when most sites are along a line. In a cell with 200,000 neighbors, each place or waypoint took up to 9 milliseconds. `server` adds one distance to `owner`, and `areas_within` took under half as long as dividing. `neighbors_within` and `worst_served` also go through every cell, so keep their answers. test/large.stet times several layouts, and tests/effort.tests counts the work.
+On one core, a million scattered sites took 7 seconds and 1 GB, and `owner` then took 7 microseconds. It's about as quick among sites along a curve. A million on one circle took 15 to 60 seconds to divide. `owner` and `journey` look at every neighbor of the cells that they pass, so they're slower near a cell that has thousands, as one can when most sites are along a line. In a cell with 200,000 neighbors, each place or waypoint took up to 9 milliseconds. `server` adds one distance to `owner`, and `areas_within` took under half as long as dividing, with one reach or with one for each cell. `neighbors_within` and `worst_served` also go through every cell, so keep their answers. test/large.stet times several layouts, and tests/effort.tests counts the work.
 
 ## Ties
 A tie is judged after places are rounded, so most places that are halfway on paper aren't ties. With sites at (0, 10) and (0, 30), the place (0, 20) goes to the one at longitude 30, whichever is listed first. If a place's distances from two sites differ by less than about 4e-15 radians, don't count on which of them gets it. It still has one owner, and always the same one.
@@ -97,9 +114,11 @@ These hold for every call that returns. Those about regions are proved with Int 
 - Distances start at 0, never run backwards, and end at the sum of the distances between the waypoints.
 - Which cells it crosses between two waypoints, and where, is only tested.
 
-**A reach**
-- `server` gives the cell that `owner` gives if the place is within reach of that cell's position, and none otherwise.
-- Neighbors within reach are mutual and in order, and no cell is its own. That they're the ones in its outline is only tested.
+**A reach, or one for each cell**
+- `reaches` gives each cell the distance that was listed for it.
+- `server` gives the cell that `owner` gives if the place is within that cell's own reach of its position, and none otherwise.
+- A cell's covered area and outline are exactly those that its own distance gives as the one reach, so no other cell's reach changes them. That the same distance for every cell also gives one reach's uncovered area, neighbors and journeys is only tested.
+- Neighbors within reach are mutual and in order, and no cell is its own. That they're the cells whose outlines have each other is only tested.
 - Each arc of an outline ends just where the next one starts, and the last where the first does. That they're the right arcs is only tested.
 - A journey with a reach starts at its first waypoint and ends at its last. Each leg starts just where the one before it ended, and differs from it in cell or in mark. Distances start at 0, never run backwards, and end at the sum of the distances between the waypoints.
 - When that journey has gone as far as a waypoint, it has that waypoint's owner and mark. Its marks between waypoints, and that its legs join up to those of `journey`, are only tested.
@@ -107,12 +126,14 @@ These hold for every call that returns. Those about regions are proved with Int 
 
 **Inputs**
 - Coordinates, reaches, lists of sites and journeys are refused for just the reasons above. Waypoints count as opposite within 1e-12 radians.
+- A list of distances is refused for just the reasons above, and a failure for a bad distance names the first such cell.
 - The points that the exact decisions are made on lie exactly on the sphere.
 
 ## What's checked at run time
 Each of these is checked on every call, and panics if it fails.
 - Every cell has at least two neighbors, unless there aren't that many other cells.
 - The distance from a waypoint to the next isn't negative. The proof that distances never run backwards starts from that.
+- A `Reaches` is passed to regions with as many cells as it was made for.
 - A cell number and `point_at`'s fraction are in range, and a few internal assumptions hold.
 
 ## What's only tested
@@ -124,5 +145,6 @@ The rest of the geometry is tested and not proved, and so is that no call panics
 - **A journey's legs** are on its route and in their cells.
 - **Covered areas** match known shapes, what their outlines enclose, and the share of random places that are served. None is negative, they add up to the sphere with the uncovered area, and they grow with the reach. test/large.stet checks that they take no longer than dividing.
 - **Outlines** are on their cell's borders or its rim, and within reach. A marked leg is covered just if the places along it are.
+- **A reach for each cell** gives areas that add up to the sphere, and legs that are covered just if the places along them are. test/large.stet checks that its areas take no longer than dividing, and that `server` takes about as long as `owner`.
 - **The work** that `owner` and `journey` do stays small among sites along curves, and a journey uses floats to rule out most of a cell's neighbors.
 - **The figures above** for rounding and for a tie between two sites, and the 1e-14 radians up to which a border or a leg is left out.
