@@ -92,42 +92,50 @@ Rounding does keep a tie on the equator or the prime meridian between sites that
 Sites on one circle are a tie too, and rounding keeps it if they're given in degrees on one parallel or meridian. On any other circle, or as vectors, a ring of more than about 30 sites can get extra corners and neighbors where its cells meet. The extra borders grow as the sites get closer: about 1e-12 radians for sites a degree apart, 1e-4 for sites 1e-6 radians apart, and a whole radian for sites 1e-8 apart.
 
 ## What's proved
-These hold for every call that returns. Those about regions are proved with Int labels. Radians here are what `distance_to` measures, and its accuracy is only tested.
+These hold for every call that returns, within three limits:
+- Rules about regions are proved with Int labels.
+- That a `Direction` is where its coordinates say, and that `distance_to` is accurate, are only tested. Distances here are what `distance_to` measures.
+- A place's owner here is the cell that `owner` gives. That it's the nearest is only partly proved, as **Owners** says.
 
 **Sites and cells**
 - Every site is in exactly one cell, which holds its label and whose position is within 1e-12 radians of it.
 - Every cell has a site, and is where the first of them is. Cells are in the order of those sites.
 - Sites at the very same place share a cell.
-- No site passes over an earlier cell that's within 1e-12 radians of it, if their unit vectors also differ by at most 1.005e-12 on each axis. That they always do is only tested.
+- A site joins the earliest cell that's within 1e-12 radians of it. The proof assumes that places this close differ by at most 1.005e-12 in each of x, y and z, which is only tested.
 
 **Neighbors**
 - Neighbor lists are mutual and in order, and no cell is its own neighbor.
-- Two cells are neighbors just when the lower-numbered one's `borders` has the other. That the borders are the right ones, and that the other cell lists the same one, is only tested.
+- Two cells are neighbors just when the lower-numbered one has a border with the other.
+- That the borders are the right ones, that both cells list each border, and that no neighbor is listed twice, are only tested.
 
 **Owners**
 - `owner` gives a cell that exists.
-- It gives the cell whose position is exactly the nearest after rounding, and the first of a tie, provided that two things hold, which are only tested. One is that the hull was built right, so that its edges lead from any site to a nearer one, and join those that tie. The other is that a comparison in floats is right whenever it clears its rounding margin. The search itself, and the comparison in whole numbers that settles close calls, are proved.
+- It gives the cell whose position is nearest after rounding, and the first of a tie. The search and its exact arithmetic are proved, but they rely on two things that are only tested:
+  - `divide` links the right sites (their convex hull), so that the search can always step to a nearer site, or to one that ties.
+  - The quick comparison in floats is right whenever it doesn't leave the answer to exact arithmetic.
 
 **Journeys**
-- A journey starts at its first waypoint, in the cell that `owner` gives for it, and ends likewise at its last. When it has gone as far as any other waypoint, it's in the cell that `owner` gives for that one.
+- A journey starts at its first waypoint and ends at its last. When it has gone as far as a waypoint, it's in the cell that owns it.
 - Each leg starts just where the one before it ended, and is in a different cell from that one. Every leg's cell exists.
 - Distances start at 0, never run backwards, and end at the sum of the distances between the waypoints.
 - Which cells it crosses between two waypoints, and where, is only tested.
 
 **A reach, or one for each cell**
 - `reaches` gives each cell the distance that was listed for it.
-- `server` gives the cell that `owner` gives if the place is within that cell's own reach of its position, and none otherwise.
-- A cell's covered area and outline are exactly those that its own distance gives as the one reach, so no other cell's reach changes them. That the same distance for every cell also gives one reach's uncovered area, neighbors and journeys is only tested.
-- Neighbors within reach are mutual and in order, and no cell is its own. That they're the cells whose outlines have each other is only tested.
-- Each arc of an outline ends just where the next one starts, and the last where the first does. That they're the right arcs is only tested.
+- `server` gives a place's owner if the place is within that cell's reach, and none otherwise.
+- Changing one cell's reach changes no other cell's covered area or outline.
+- The same distance for every cell gives exactly the covered areas and outlines of one reach. For the uncovered area, neighbors and journeys, that's only tested.
+- Neighbors within reach are mutual and in order, and no cell is its own.
+- Each arc of an outline ends just where the next one starts, and the last where the first does.
+- That the covered areas, the arcs and the neighbors within reach are the right ones is only tested.
 - A journey with a reach starts at its first waypoint and ends at its last. Each leg starts just where the one before it ended, and differs from it in cell or in mark. Distances start at 0, never run backwards, and end at the sum of the distances between the waypoints.
-- When that journey has gone as far as a waypoint, it has that waypoint's owner and mark. Its marks between waypoints, and that its legs join up to those of `journey`, are only tested.
+- When that journey has gone as far as a waypoint, it has that waypoint's owner and mark. Its marks between waypoints, and that it crosses the same cells at the same places as `journey`, are only tested.
 - The worst-served place comes with its own owner, and its distance from that owner. That no place is farther is only tested.
 
 **Inputs**
-- Coordinates, reaches, lists of sites and journeys are refused for just the reasons above. Waypoints count as opposite within 1e-12 radians.
-- A list of distances is refused for just the reasons above, and a failure for a bad distance names the first such cell.
-- The points that the exact decisions are made on lie exactly on the sphere.
+- Coordinates, reaches, lists of distances, lists of sites and journeys are refused just when the sections above say so. Waypoints count as opposite within 1e-12 radians.
+- A failure for a bad distance names the first cell that has one.
+- Each place is rounded to a point that's exactly on the sphere.
 
 ## What's checked at run time
 Each of these is checked on every call, and panics if it fails.
