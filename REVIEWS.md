@@ -20,3 +20,21 @@ Both are deliberate, and README.md gives them.
 - **Odd numbers.** Vectors of 5e-324 and 1.7e308, a longitude of 1e300, and reaches of -0, 5e-324, π and 1.7e308 all worked.
 - **Speed.** Twenty layouts of 200,000 sites, and nine of a million, included lines, spirals, crosses and fine grids. The areas always took under half as long as dividing, and `server` about as long as `owner`.
 - **Older programs.** Ten ways of passing one reach, such as through a stored function or a narrower type, gave the same output before and after the last ticket.
+
+## 2027-01-08, of c3d14cd
+This second review looked where the first didn't, and found no new bug. The first one's bug is still there: one lookup of that ring's pole took 0.2 s.
+
+### For the owner to decide
+The answers were right in each of these.
+- **A journey straight over the pole of a ring is slow, though it has two legs.** Among the 200,000 sites on the equator above, the 360 journeys from (89, `i`) to (89, `i` + 180) took 139 s. Finding the owners of all their waypoints took 4 ms, so a quicker `owner` won't help. It isn't counted as a bug, since each touches every cell at the pole, and a journey that just misses the pole takes as long and has 100,000 legs.
+- **Leaving a cell with many neighbors takes about 35 times as long as README.md says.** With 200,000 sites evenly round latitude 30 and one at the North Pole, the two legs from (80, 10) to (-80, 10) took 310 to 400 ms, and the way back took 7 to 8. README.md gives up to 9 ms for each waypoint. The owner has allowed slow lookups in such a cell, so only the figure is off.
+- **Another program can't name `CellReach`.** A comment in globe.stet says that a parameter that's `any CellReach` takes either kind of reach. But after `stet add`, importing it is refused, both from `local/globe` and from `local/globe/src/reach`. So a caller can pass either kind, but can't declare such a parameter, as test/large.stet does.
+- **A `Reaches` is accepted by any regions with as many cells.** Make reaches of 20° and 40° for sites at (0, 0) and (0, 90), and then divide again with the sites in the other order. With the old reaches, (0, 25) goes from unserved to served, with no warning. README.md says that only the count is checked.
+
+### What was tried
+All of it ran in a separate project that added the package with `stet add`. README.md's three examples worked there.
+- **Answers fed back in.** 310,000 layouts included HEALPix, Fibonacci and cubed-sphere grids, satellite orbits, and clusters at a pole, at the date line and at the coincidence tolerance. They were turned, jittered, rounded, thinned, or given their own corners, opposites or worst-served place as more sites. Waypoints were sites, corners and points of borders and rims. Nothing panicked, and sampled borders, outlines and legs agreed with a search of every site. Marks agreed with distances, and covered areas never fell or jumped as the reach grew.
+- **Two ways to one answer.** In those layouts, a journey spent as long in each cell when it was reversed, marked legs joined into exactly the plain ones, and equal reaches gave the neighbors, journeys and uncovered area of one reach. Shuffling the sites of 400 grids changed no neighbor, and no area by more than 3e-16.
+- **Ties.** In 20,000 journeys along the line between mirrored, shuffled sites, every leg longer than 1e-13 radians was in the cell that `owner` gave.
+- **Size.** In sixteen layouts of about 200,000 sites, including a random walk, a tilted grid and nested clusters, dividing took under 10 s and the areas added up. A track of a million waypoints, with stops, took 6 s with a reach for each cell.
+- **Odds and ends.** Two million places near multiples of 45° read back within 5e-16 radians. Labels that were records holding not-a-number, or none, worked, and so did asking one `Regions` from 1,000 tasks.
