@@ -45,6 +45,11 @@ test "an owner takes few comparisons, whatever shape the sites make" {
   expect_quick_owners(regions, List.filled_by(40, _ => anywhere(edit rng)))
 }
 
+test "the owner of a ring's pole is found without going round the ring" {
+  regions = divide_among(List.filled_by(4000, index => at(0.0, 360.0 * F64(index) / 4000.0)))
+  expect_quick_owners(regions, [at(90.0, 0.0), at(-90.0, 77.0)])
+}
+
 // Whole numbers take about a hundred times as long as floats.
 fn expect_few_whole_numbers(regions: Regions<Int>, waypoints: [Direction]) -> List<Leg> {
   tested claim if succeeds {
