@@ -3,7 +3,7 @@
 import globe { Direction, Leg, Regions }
 import math { tau }
 import random { Rng }
-import /src/point { Target }
+import /src/point { Point, Target }
 import ./layouts { anywhere, at, divide_among, near, on_circle }
 
 fn expect_quick_owners(regions: Regions<Int>, places: [Direction]) {
@@ -48,6 +48,51 @@ test "an owner takes few comparisons, whatever shape the sites make" {
 test "the owner of a ring's pole is found without going round the ring" {
   regions = divide_among(List.filled_by(4000, index => at(0.0, 360.0 * F64(index) / 4000.0)))
   expect_quick_owners(regions, [at(90.0, 0.0), at(-90.0, 77.0)])
+}
+
+// Rounding keeps sites on each of these, so all of their cells meet at its poles.
+type Circle = equator | parallel | half_meridian | whole_meridian
+
+// Returns sites on all or part of the circle, and one of its poles.
+fn Circle.sites_and_pole(self, count: Size, edit rng: Rng) -> (List<Direction>, Direction) {
+  (north, east) = (160.0 * rng.float() - 80.0, F64(rng.below(48)) * 7.5)
+  span = if rng.chance(0.5) { 1.0 } else { 0.1 + 0.9 * rng.float() }
+  sites = List.filled_by(count, index => {
+    share = span * F64(index) / F64(count - 1)
+    match self {
+      :equator => at(0.0, east + 360.0 * share)
+      :parallel => at(north, east + 360.0 * share)
+      :half_meridian => at(180.0 * share - 90.0, east)
+      :whole_meridian => at(180.0 * share - 90.0, east + 180.0 * F64(index % 2))
+    }
+  })
+
+  side = if rng.chance(0.5) { 90.0 } else { -90.0 }
+  (sites, if self is :equator | :parallel { at(side, east) } else { at(0.0, east + side) })
+}
+
+test "a place where many cells meet takes few comparisons, and goes to the first" {
+  var rng = random.new(each(0..6))
+  (ring, pole) = each(Circle.all).sites_and_pole(500, edit rng)
+  beyond = pole.distance_to(ring[0]) + 0.01
+  others = List.filled_by(each(0, 2, 200), _ => anywhere(edit rng))
+  var positions = others.filter(other => pole.distance_to(other) > beyond) + ring
+  if rng.chance(0.5) { rng.shuffle(edit positions) }
+
+  regions = divide_among(positions)
+  expect_quick_owners(regions, [pole])
+  expect regions.owner(pole) == first_nearest(regions, pole)
+}
+
+// Tries every cell. Rounding can break the tie, as it does at the poles of longitude 45.
+fn first_nearest(regions: Regions<Int>, place: Direction) -> Size {
+  points = regions.cells.map(cell => Point(cell.position))
+  var best: Size = 0
+  for cell, rival in points {
+    if Target(place).side_of_border(points[best], rival) == :outside { best = cell }
+  }
+
+  best
 }
 
 // Whole numbers take about a hundred times as long as floats.
