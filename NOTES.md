@@ -16,6 +16,7 @@
 10. A journey with a reach is the one without it, split further. At each waypoint it has that waypoint's own mark.
 11. Changing one cell's reach changes no other cell's covered area or outline.
 12. Giving every cell the same distance gives exactly the answers that one reach gives.
+13. Finding who owns or serves a place is quick however many cells meet there, unless it's near a cell with thousands of neighbors.
 
 ## Other rules
 - Coincident means within 1e-12 radians. A site joins the earliest cell whose first site is that close. Later sites of a cell don't count, so a chain of close sites can't stretch it, and two close sites can land in different cells if only one is in reach of that first site.

@@ -59,6 +59,8 @@ pub fn Angle.negated(self) -> Angle {
   Angle { quarters: (4 - @quarters) % 4, half_tangent: -@half_tangent }
 }
 
+pub fn Angle.plus_quarter_turn(self) -> Angle { Angle { ..self, quarters: (@quarters + 1) % 4 } }
+
 pub fn Angle.plus_half_turn(self) -> Angle { Angle { ..self, quarters: (@quarters + 2) % 4 } }
 
 pub fn Angle.is_vertical(self) -> Bool { @quarters % 2 == 1 and @half_tangent == 0 }

@@ -70,6 +70,16 @@ internal fn Direction.opposite(self) -> Direction {
   from_angles(@north.negated(), @east.plus_half_turn())
 }
 
+// Returns a pole of the great circle that this place's meridian is half of.
+internal fn Direction.meridian_pole(self) -> Direction {
+  from_angles(angle.zero, @east.plus_quarter_turn())
+}
+
+// Whether the other place is on this one's meridian, or on the opposite one.
+internal fn Direction.shares_meridian(self, other: Direction) -> Bool {
+  other.east == @east or other.east == @east.plus_half_turn()
+}
+
 // Returns the unit vector.
 pub fn Direction.vector(self) -> Vec3<F64> {
   claim result.x.abs() <= 1.001 and result.y.abs() <= 1.001 and result.z.abs() <= 1.001

@@ -2,6 +2,7 @@
 
 part searchable
 
+import arrays
 import random
 import vectors { vec3 }
 import ./curve
@@ -20,11 +21,16 @@ pub type Hull {
   pub readonly spokes: List<List<Spoke>>,
   pub readonly faces: List<[Size; 3]>,
   sample: Sample?,
+  // The answers for the places where many sites may tie, since a search has to visit them all.
+  answers: List<Answer>,
 }
   claim @points.size > 0
   claim if @sample is some(sample) {
     every site in sample.sites { site < @points.size }
   }
+  claim every answer in @answers { @is_right(answer.place, answer.site) }
+
+type Answer { place: Direction, site: Size }
 
 // A few of a hull's sites, drawn at random, with a hull of their own. Whatever the layout, the
 // nearest of them to a place is likely to have only a few sites that are nearer still.
@@ -55,7 +61,8 @@ pub fn Hull.new(take points: List<Point>) -> Hull {
   claim identical(result.points, points)
 
   sample = Sample.from(points)
-  var hull = Hull { spokes: List.filled(points.size, List<Spoke>()), faces: [], points, sample }
+  spokes = List.filled(points.size, List<Spoke>())
+  var hull = Hull { points, spokes, faces: [], sample, answers: [] }
   if hull.points.size == 2 {
     for site in 0..2 {
       hull.spokes[site].push(Spoke { neighbor: 1 - site, face: 0 })
@@ -64,10 +71,31 @@ pub fn Hull.new(take points: List<Point>) -> Hull {
     hull.join(curve.insertion_order(hull.points))
   }
 
+  var answers = List<Answer>()
+  for place in hull.crowded_places() { answers.push(Answer { place, site: hull.search(place) }) }
+  hull.answers = answers
   hull
 }
 
+// Sites that tie are on one circle, and rounding only keeps many on a parallel or a meridian. This
+// returns the poles of every parallel, and of each meridian that has a face. At most two have one.
+fn Hull.crowded_places(self) -> List<Direction> {
+  north = direction.toward(vec3(0.0, 0.0, 1.0))
+  var places: List<Direction> = [north, north.opposite()]
+  for face in @faces {
+    [a, b, c] = arrays.map(face, site => @points[site].direction)
+    if a.shares_meridian(b) and a.shares_meridian(c) {
+      places.push_unique(a.meridian_pole())
+      places.push_unique(a.meridian_pole().opposite())
+    }
+  }
+
+  places
+}
+
 fn Hull.join(edit self, take order: List<Size>) {
+  proved require @answers.is_empty()
+
   var vertices = order.map(site => @points[site])
   (a, b, c) = (vertices[0], vertices[1], vertices[2])
   if vertices[3..].find_where(other => other.side_of_circle(a, b, c) != :on) is some(offset) {
@@ -100,6 +128,8 @@ fn Hull.join(edit self, take order: List<Size>) {
 
 // `sites` says which site each of the mesh's points is.
 fn Hull.read_mesh(edit self, solid: Mesh, sites: [Size]) {
+  proved require @answers.is_empty()
+
   for vertex, site in sites {
     @spokes[site] = solid.edges_from(vertex).map(edge => {
       Spoke { neighbor: sites[solid.destination(edge)], face: mesh.face_of(edge) }
@@ -132,6 +162,13 @@ pub fn Hull.nearest(self, place: Direction) -> Size {
   claim if @is_searchable(place) {
     @is_nearest(place, result) and every earlier in 0..result { @is_nearer(place, result, earlier) }
   }
+
+  answer = @answers.first_where(answer => answer.place == place) else return @search(place)
+  answer.site
+}
+
+fn Hull.search(self, place: Direction) -> Size {
+  claim @is_right(place, result)
 
   target = Target(place)
   @first_tied_with(@walk_to(target), target)

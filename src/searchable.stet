@@ -10,6 +10,14 @@ pub spec fn Hull.is_searchable(self, place: Direction) -> Bool {
     and @are_connected(@nearest_sites(place))
 }
 
+// Whether a site is all that `nearest` claims of its result.
+spec fn Hull.is_right(self, place: Direction, site: Int) -> Bool {
+  site < @points.size
+    and if @is_searchable(place) {
+      @is_nearest(place, site) and every earlier in 0..site { @is_nearer(place, site, earlier) }
+    }
+}
+
 spec fn Hull.are_shortcuts_right(self, target: Target) -> Bool {
   opaque
 
@@ -33,26 +41,32 @@ spec fn Hull.are_connected(self, sites: [Int]) -> Bool {
   opaque
 
   every start in sites {
-    spec reached = @reached(sites, start, sites.size)
-    every site in sites { reached.has(site) }
+    spec found = reached(@spokes, sites, start, sites.size)
+    every site in sites { found.has(site) }
   }
 }
 
 // Returns those of `sites` that are no more than so many steps from `start`.
-spec fn Hull.reached(self, sites: [Int], start: Int, steps: Int) -> [Int] {
+spec fn reached(spokes: [List<Spoke>], sites: [Int], start: Int, steps: Int) -> [Int] {
   if steps <= 0 { return [start] }
-  before = @reached(sites, start, steps - 1)
-  sites.filter(site => before.has(site) or before.any(other => @is_joined(other, site)))
+  before = reached(spokes, sites, start, steps - 1)
+  sites.filter(site => before.has(site) or before.any(other => is_joined(spokes, other, site)))
 }
 
-spec fn Hull.is_joined(self, site: Int, other: Int) -> Bool {
-  0 <= site < @spokes.size and any spoke in @spokes[site] { spoke.neighbor == other }
+spec fn is_joined(spokes: [List<Spoke>], site: Int, other: Int) -> Bool {
+  0 <= site < spokes.size and any spoke in spokes[site] { spoke.neighbor == other }
 }
 
 spec fn Hull.nearest_sites(self, place: Direction) -> [Int] {
   claim every site in 0..@points.size { result.has(site) == @is_nearest(place, site) }
 
-  range_list(0, @points.size).filter(site => @is_nearest(place, site))
+  nearest_among(@points, place)
+}
+
+spec fn nearest_among(points: [Point], place: Direction) -> [Int] {
+  range_list(0, points.size).filter(site => {
+    every other in 0..points.size { not is_nearer_among(points, place, other, site) }
+  })
 }
 
 pub spec fn Hull.is_nearest(self, place: Direction, site: Int) -> Bool {
@@ -60,9 +74,13 @@ pub spec fn Hull.is_nearest(self, place: Direction, site: Int) -> Bool {
 }
 
 pub spec fn Hull.is_nearer(self, place: Direction, site: Int, rival: Int) -> Bool {
-  0 <= site < @points.size
-    and 0 <= rival < @points.size
-    and place.is_nearer_to(@points[site].direction, @points[rival].direction)
+  is_nearer_among(@points, place, site, rival)
+}
+
+spec fn is_nearer_among(points: [Point], place: Direction, site: Int, rival: Int) -> Bool {
+  0 <= site < points.size
+    and 0 <= rival < points.size
+    and place.is_nearer_to(points[site].direction, points[rival].direction)
 }
 
 spec fn is_least(site: Int, sites: Set<Size>) -> Bool {
@@ -88,7 +106,7 @@ spec fn Hull.leads_to_no_more(self, place: Direction, tied: Set<Size>, spokes: [
 proof fn closed_set_has_all(hull: Hull, sites: [Int], start: Int, set: Set<Size>) {
   require hull.are_connected(sites), sites.has(start), set.has(start)
   require every site in set {
-    every other in sites { set.has(other) or not hull.is_joined(site, other) }
+    every other in sites { set.has(other) or not is_joined(hull.spokes, site, other) }
   }
 
   claim every site in sites { set.has(site) }
@@ -99,10 +117,10 @@ proof fn closed_set_has_all(hull: Hull, sites: [Int], start: Int, set: Set<Size>
 proof fn closed_set_has_reached(hull: Hull, sites: [Int], start: Int, set: Set<Size>, steps: Int) {
   require set.has(start)
   require every site in set {
-    every other in sites { set.has(other) or not hull.is_joined(site, other) }
+    every other in sites { set.has(other) or not is_joined(hull.spokes, site, other) }
   }
 
-  claim every site in hull.reached(sites, start, steps) { set.has(site) }
+  claim every site in reached(hull.spokes, sites, start, steps) { set.has(site) }
 
   if steps > 0 { closed_set_has_reached(hull, sites, start, set, steps - 1) }
 }
