@@ -1,0 +1,34 @@
+#!/bin/sh
+# Uses the package from another program, which can't import its private modules as tests here can.
+set -eu
+
+package=$PWD
+program=$(mktemp -d)
+trap 'rm -rf "$program"' EXIT
+cd "$program"
+stet new user tool empty
+cd user
+stet add "$package" local/globe
+
+cat > src/helper.stet <<'END'
+import local/globe { CellReach, Direction, Reach, Regions, Site }
+
+pub fn uncovered(regions: Regions<Text>, reach: any CellReach) -> F64 {
+  regions.areas_within(reach).uncovered
+}
+
+pub fn pair() -> Regions<Text> {
+  globe.divide([0.0, 90.0].map(east => {
+    Site<Text> { label: "{east}", position: Direction.from_degrees(0.0, east) }
+  }))
+}
+
+test "one helper takes either kind of reach" {
+  one = Reach.from_radians(30.0.to_radians())
+  each_own = pair().reaches([20.0.to_radians(), 40.0.to_radians()])
+  expect uncovered(pair(), one).to_fixed(7) == "10.8827962"
+  expect uncovered(pair(), each_own).to_fixed(7) == "10.7174621"
+}
+END
+
+stet test src/helper.stet
