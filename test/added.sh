@@ -32,3 +32,9 @@ test "one helper takes either kind of reach" {
 END
 
 stet test src/helper.stet
+
+# It can import every type and trait that a public call names, apart from the prelude's.
+names=$(awk '/^pub fn/,/\{/' "$package/globe.stet" | grep -owE '[A-Z][A-Za-z0-9]*' |
+  grep -vxE 'Copy|F64|Label|List|Owned|Size' | sort -u | paste -sd , - | sed 's/,/, /g')
+echo "import local/globe { $names }" > src/names.stet
+stet check src/names.stet
