@@ -72,6 +72,16 @@ areas = regions.areas_within(reaches)
 
 It fails with `:wrong_count` unless there's exactly one distance for each cell, and otherwise with `:negative(cell)` or `:not_finite(cell)` for the first bad one. Zero is allowed, and π or more covers the whole cell. It goes through every distance, so keep its answer.
 
+To take either kind in a function of your own, import `CellReach`. You can't add a third kind.
+
+```stet
+import local/globe { CellReach, Regions }
+
+fn uncovered(regions: Regions<Text>, reach: any CellReach) -> F64 {
+  regions.areas_within(reach).uncovered
+}
+```
+
 Cells don't move. A place is served by its owner or by nobody, however far the cell next door reaches. So where two cells' reaches differ:
 - Each one's outline has as much of their border as it reaches itself. A place on that border is served only if its owner reaches it, so at a border, too, rounding can decide whether a place is served.
 - They're neighbors within reach only if both outlines have some of that border, which keeps the lists mutual.

@@ -17,7 +17,7 @@ import ./src/marked_journey
 import ./src/neighbors
 import ./src/outline { Outlines }
 import ./src/point { Point }
-import ./src/reach { CellReach }
+import ./src/reach
 import ./src/stretch { Cutter }
 
 // A place on the sphere. Make one with Direction.from_degrees or Direction.from_vector.
@@ -36,10 +36,12 @@ pub type OppositeWaypoints = journey.OppositeWaypoints
 pub type Reach = reach.Reach
 pub type ReachError = reach.ReachError
 
-// A reach for each cell. Make one with Regions.reaches. A parameter that's `any CellReach` takes
-// either this or a Reach.
+// A reach for each cell. Make one with Regions.reaches.
 pub type Reaches = reach.Reaches
 pub type ReachesError = reach.ReachesError
+
+// A parameter that's `any CellReach` takes either a Reach or a Reaches.
+pub trait CellReach = reach.CellReach
 
 // An arc of a covered part's outline, which is a `:border(Border)` or a `:rim(Rim)`.
 pub type Arc = arc.Arc

@@ -1,7 +1,6 @@
 // Rules that compare two calls, and the types that the generic calls are proved for.
 
-import ./globe { Direction, Reach, Reaches, Regions }
-import ./src/reach { CellReach }
+import ./globe { CellReach, Direction, Reach, Reaches, Regions }
 
 // A cell's outline is the one that its own distance gives as the one reach. So it's the same
 // whatever the other cells' reaches are.

@@ -66,11 +66,19 @@ pub fn for_each_cell(cells: Size, distances: [F64]) -> Reaches fails ReachesErro
 }
 
 // Says how far each cell serves, whether they all have one reach or each has its own.
-pub trait CellReach {
+pub trait CellReach: Sealed {
   // Whether it's for regions with this many cells.
   fits(self, cells: Size) -> Bool uses nothing
   of_cell(self, cell: Size) -> Reach uses nothing
 }
+
+// Other programs can't name this, so they can't add a kind of reach that nothing is proved for.
+trait Sealed {}
+
+pub Reach is Sealed
+pub Reaches is Sealed
+pub Frozen<T: Owned + Sealed> is Sealed
+pub Box<T: Sealed> is Sealed
 
 pub Reach is CellReach {
   fn fits(self, _cells: Size) -> Bool { true }

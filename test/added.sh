@@ -38,3 +38,17 @@ names=$(awk '/^pub fn/,/\{/' "$package/globe.stet" | grep -owE '[A-Z][A-Za-z0-9]
   grep -vxE 'Copy|F64|Label|List|Owned|Size' | sort -u | paste -sd , - | sed 's/,/, /g')
 echo "import local/globe { $names }" > src/names.stet
 stet check src/names.stet
+
+# It can't add a kind of reach of its own, which the package's proofs wouldn't cover.
+cat > src/misuse.stet <<'END'
+import local/globe { CellReach, Reach }
+
+data Mine { reach: Reach }
+
+Mine is CellReach {
+  fn fits(self, _cells: Size) -> Bool { true }
+  fn of_cell(self, _cell: Size) -> Reach { @reach }
+}
+END
+
+stet check src/misuse.stet 2>&1 | grep 'error: unmet-trait'

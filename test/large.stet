@@ -1,10 +1,9 @@
 // Divides the sphere among many sites in each of several layouts, checks the result, and prints how
 // long each part took. An argument sets the number of sites.
 
-import globe { Direction, Reach, Reaches, Regions, Site }
+import globe { CellReach, Direction, Reach, Reaches, Regions, Site }
 import math { pi }
 import random { Rng }
-import /src/reach { CellReach }
 
 type Layout = scattered | town | grid | ring | ring_and_pole | tilted_ring | repeats
 

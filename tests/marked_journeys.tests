@@ -1,7 +1,6 @@
-import globe { Direction, Leg, MarkedLeg, OppositeWaypoints, Regions }
+import globe { CellReach, Direction, Leg, MarkedLeg, OppositeWaypoints, Regions }
 import math { pi }
 import random { Rng }
-import /src/reach { CellReach }
 import ./layouts { Layout, anywhere, at, awkward_place, divide_among, near, on_circle, toward }
 import ./reaches {
   airport_reaches, airports, arcsecond, awkward_distances, awkward_reach, degrees, degrees_each,
