@@ -131,7 +131,7 @@ These hold for every call that returns, within three limits:
 - Which cells it crosses between two waypoints, and where, is only tested.
 
 **A reach, or one for each cell**
-- `reaches` gives each cell the distance that was listed for it.
+- `reaches` gives each cell the distance that was listed for it. Its answer fits just that many cells, and not more or fewer.
 - `server` gives a place's owner if the place is within that cell's reach, and none otherwise.
 - Changing one cell's reach changes no other cell's covered area or outline.
 - The same distance for every cell gives exactly the covered areas and outlines of one reach. For the uncovered area, neighbors and journeys, that's only tested.
@@ -151,7 +151,7 @@ These hold for every call that returns, within three limits:
 Each of these is checked on every call, and panics if it fails.
 - Every cell has at least two neighbors, unless there aren't that many other cells.
 - The distance from a waypoint to the next isn't negative. The proof that distances never run backwards starts from that.
-- A `Reaches` is passed to regions with as many cells as it was made for.
+- A `Reaches` is passed to regions with just as many cells as it was made for. A test tries too many and too few on every call that takes a reach.
 - A cell number and `point_at`'s fraction are in range, and a few internal assumptions hold.
 
 ## What's only tested

@@ -284,6 +284,11 @@ pub fn Regions.reaches(self, distances: [F64]) -> Reaches fails ReachesError {
       and every cell, distance in distances { identical(result.of_cell(cell).radians, distance) }
   }
 
+  // Regions with any other number of cells turn them away.
+  claim if succeeds {
+    every count: Size { result.fits(count) == (count == @cells.size) }
+  }
+
   reach.for_each_cell(@cells.size, distances)
 }
 

@@ -1,9 +1,11 @@
 // A reach for each cell. The tests of one reach check the geometry, so the generated ones here
 // check that each cell gets the answers that its own distance gives as the one reach.
 
-import globe { ReachesError }
+import globe { CellReach, ReachesError, Regions }
 import math { pi }
 import random
+import sim
+import tasks
 import ./layouts { Layout, at, awkward_place, divide_among }
 import ./reaches {
   awkward_distances, awkward_reach, degrees, degrees_each, neighbor_of, pair, pair_from_three,
@@ -26,6 +28,37 @@ test "the first distance that's negative or isn't finite is named" {
 expect "{ReachesError.wrong_count}" == "there has to be exactly one reach for each cell"
 expect "{ReachesError.negative(1)}" == "cell 1: a reach can't be negative"
 expect "{ReachesError.not_finite(0)}" == "cell 0: a reach has to be a finite number"
+
+type Call = server | areas | outline | neighbors | journey
+
+// Whether the call panics, though it only asks about cell 0 where it can.
+fn Call.is_stopped(self, regions: Regions<Int>, reach: any CellReach) -> Bool {
+  place = regions.cells[0].position
+  tasks.isolated(() => match self {
+    :server => { _ = regions.server(place, reach) }
+    :areas => { _ = regions.areas_within(reach) }
+    :outline => { _ = regions.outline_within(0, reach) }
+    :neighbors => { _ = regions.neighbors_within(reach) }
+    :journey => {
+      _ = regions.journey_within([place], reach) catch _ { panic("it has no opposites") }
+    }
+  }) catch stop {
+    return stop.reason == :panic
+  }
+
+  false
+}
+
+test "every call turns away reaches that were made for more cells or for fewer" {
+  sites = [at(0.0, 0.0), at(0.0, 90.0), at(90.0, 0.0)]
+  (made_for, cells, call) = (each(1..=3), each(1..=3), each(Call.all))
+  reaches = divide_among(sites[..made_for]).reaches(List.filled(made_for, 0.5))
+  regions = divide_among(sites[..cells])
+  sim.allow_panics(3)
+  expect call.is_stopped(regions, reaches) == (made_for != cells)
+  expect call.is_stopped(regions, Frozen.of(reaches)) == (made_for != cells)
+  expect call.is_stopped(regions, Box.of(reaches)) == (made_for != cells)
+}
 
 test "each site serves as far as its own reach" {
   regions = each(pair(), pair_from_three())
