@@ -1,7 +1,7 @@
 # Notes
 
 ## Open questions
-- **Are two cells neighbors within reach if only one of them reaches their border?** With a reach for each cell, a border can be in one cell's outline and not in the other's, as with sites 90° apart and reaches of 50° and 20°. Going by each cell's own outline would make the lists one-sided, which rule 9 forbids. Today they're neighbors only if both outlines have the border, so a cell's outline can name a cell that isn't in its list. Counting a border that either one reaches would be mutual too, but would give neighbors to a cell that covers nothing.
+There are none.
 
 ## Rules that must always hold
 1. Every point has exactly one owner: the cell whose site is nearest, and on a border, the one that was listed first. That's judged after places are rounded.
@@ -10,7 +10,7 @@
 4. Any sites at all give valid cells: one site, two, a ring, a grid, a tight cluster, or sites at the poles.
 5. Every site is in exactly one cell, and coincident sites are in the same one.
 6. A journey lists the cells that it crosses in order, from the owner of its start to the owner of its end, with no gap. So does a journey with a reach.
-7. A place is served just when it's within its owner's own reach, however far another cell reaches. Outlines and journeys agree with that, but for rounding at the rim.
+7. A place is served just when it's within its owner's own reach, however far another cell reaches. That goes for a place right on a border too, where rounding may decide who the owner is. Journeys agree with that, but for rounding at the rim or on a border. An outline is the edge of the covered part, so a place on it needn't be served.
 8. The covered areas and the uncovered area add up to the whole sphere, and a longer reach never covers less, both within the tolerance for areas. No area is negative.
 9. If your cell is my neighbor within reach, then mine is yours.
 10. A journey with a reach is the one without it, split further. At each waypoint it has that waypoint's own mark.
@@ -30,4 +30,5 @@
 - A journey only touches a rim unless it gets more than 1e-14 radians past it. If its whole way through a cell is that close to the rim, it keeps the mark that it had, or takes the next waypoint's if that waypoint ends it.
 - A covered piece of a border, or a stretch of rim between two borders, counts as a point if it's no more than 1e-14 radians long. A border is wholly covered if none of it is more than 3e-14 radians beyond the reach.
 - A wholly covered cell keeps its own area, even if it's so narrow that this has fewer than six digits. The owner has settled that.
+- Two cells are neighbors within reach only if both reach their border, and reaches go by cell number alone. The owner has settled both.
 - Among distances for each cell, minus infinity is refused as not finite, as it is for one reach.

@@ -60,7 +60,9 @@ if regions.server(Direction.from_degrees(-90.0, 0.0), reach) is none {
 | `regions.journey_within(waypoints, reach)` | The legs of `journey`, split where it goes out of reach or comes back. Each also has `is_covered`, and an uncovered one still names the nearest cell. Only touching a rim makes no leg, but each waypoint has its own mark, if need be by a leg of no length. |
 | `regions.worst_served()` | The `place` that's farthest from its `owner`, and that `distance`, which is the least reach that covers everything. It takes no reach. Of several places that tie, it always gives the same one. |
 
-Outlines and journeys agree with `server`, except within about 5e-14 radians of the rim. Likewise, the worst-served place's distance leaves no rim and no uncovered area, but another place can measure up to 3e-14 farther from its owner.
+An outline is the edge of the covered part, and doesn't say who serves the places on that edge. A place right on a border is served just when its owner reaches it, and [rounding may decide](#ties) who that owner is.
+
+Off the borders, what an outline encloses and a journey's marks agree with `server`, except within about 5e-14 radians of the rim. Likewise, the worst-served place's distance leaves no rim and no uncovered area, but another place can measure up to 3e-14 farther from its owner.
 
 ## A reach for each cell
 To give each cell its own reach, pass `regions.reaches` one distance for each cell, in the order of `regions.cells`. Coincident sites have one cell, and so one distance. Every call that takes a `Reach` also takes the `Reaches` that this returns:
@@ -70,7 +72,7 @@ reaches = regions.reaches([2500.0, 2500.0, 1000.0].map(km => km / 6371.0))
 areas = regions.areas_within(reaches)
 ```
 
-It fails with `:wrong_count` unless there's exactly one distance for each cell, and otherwise with `:negative(cell)` or `:not_finite(cell)` for the first bad one. Zero is allowed, and π or more covers the whole cell. It goes through every distance, so keep its answer.
+It fails with `:wrong_count` unless there's exactly one distance for each cell, and otherwise with `:negative(cell)` or `:not_finite(cell)` for the first bad one. Zero is allowed, and π or more covers the whole cell. It goes through every distance, so keep its answer. Reaches go by cell number, so any regions with just as many cells accept them, and any others panic.
 
 To take either kind in a function of your own, import `CellReach`. You can't add a third kind.
 
@@ -83,8 +85,8 @@ fn uncovered(regions: Regions<Text>, reach: any CellReach) -> F64 {
 ```
 
 Cells don't move. A place is served by its owner or by nobody, however far the cell next door reaches. So where two cells' reaches differ:
-- Each one's outline has as much of their border as it reaches itself. A place on that border is served only if its owner reaches it, so at a border, too, rounding can decide whether a place is served.
-- They're neighbors within reach only if both outlines have some of that border, which keeps the lists mutual.
+- Each one's outline has as much of their border as it reaches itself. A place on that border goes by its owner's reach, so an outline can have a border on which nobody is served. With sites at (10, 0) and (-10, 0), and reaches of 5° and 30°, cell 1's outline has 57° of the equator, which cell 0 owns and doesn't reach.
+- They're neighbors within reach only if both outlines have some of that border, which keeps the lists mutual. So an outline may name a cell that isn't one.
 - A journey's mark can change right where it crosses that border.
 
 Changing one cell's reach changes no other cell's covered area or outline, and the same distance for every cell gives exactly the answers of one reach.

@@ -336,7 +336,8 @@ fn Regions.covered_area(self, cell: Size, cutter: Cutter) -> F64 {
 }
 
 // Returns the edge of a cell's covered part, as a closed chain of arcs with that part on its left.
-// A wholly covered cell has just its borders, and a reach of zero gives no arcs.
+// A wholly covered cell has just its borders, and a reach of zero gives no arcs. A place on one of
+// the outline's borders may belong to the other cell, and then goes by that cell's reach.
 pub fn Regions.outline_within(self, cell: Size, reach: any CellReach) -> List<Arc> {
   require cell < @cells.size, reach.fits(@cells.size)
 

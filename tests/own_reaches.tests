@@ -80,6 +80,23 @@ test "a place on a border goes by its owner's reach" {
   expect regions.server(at(0.0, 0.0), degrees_each(regions, [20.0, 40.0])) is none
 }
 
+test "an outline has a border that it reaches, whether or not that border's owner serves it" {
+  (short, long) = each((0, 1), (1, 0))
+  regions = divide_among([0, 1].map(cell => at(if cell == short { 10.0 } else { -10.0 }, 0.0)))
+  reaches = degrees_each(regions, [0, 1].map(cell => if cell == short { 5.0 } else { 30.0 }))
+  arcs = regions.outline_within(long, reaches).sorted_by(arc => arc.length())
+  expect arcs.map(arc => arc.length().to_degrees().to_fixed(5)) == ["56.86341", "107.78267"]
+  expect neighbor_of(arcs[0]) == short and arcs[1] is :rim(_)
+  expect regions.neighbors_within(reaches) == [[], []]
+
+  // Cell 0 owns the equator.
+  is_served = long == 0
+  expect regions.server(at(0.0, 0.0), reaches) == if is_served { 0 } else { none }
+  expect regions.server(at(-0.000001, 0.0), reaches) == long
+  legs = regions.journey_within([at(0.0, -20.0), at(0.0, 20.0)], reaches)
+  expect legs.size == 1 and legs[0].cell == 0 and legs[0].is_covered == is_served
+}
+
 test "a reach may be kept in a Frozen or a Box" {
   (reach, reaches) = (degrees(40.0), degrees_each(pair(), [20.0, 40.0]))
   expect pair().server(at(0.0, 25.0), Frozen.of(reach)) == 0
