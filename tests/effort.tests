@@ -3,6 +3,7 @@
 import globe { Direction, Leg, Regions }
 import math { tau }
 import random { Rng }
+import /src/exact { Vector }
 import /src/point { Point, Target }
 import ./layouts { anywhere, at, divide_among, near, on_circle }
 
@@ -93,6 +94,21 @@ fn first_nearest(regions: Regions<Int>, place: Direction) -> Size {
   }
 
   best
+}
+
+// Near a tie, most of the work is in whole numbers, so this counts their products too.
+fn expect_quick_near_tie(regions: Regions<Int>, place: Direction) -> Size {
+  tested claim Target.side_of_border.calls.size + Vector.dot.calls.size <= 2500
+
+  regions.owner(place)
+}
+
+// Rounding puts the first site a hair off the others' circle, so the hull joins it to them all.
+test "an owner is found without trying every cell that its own only touches" {
+  line = List.filled_by(4000, index => at(F64(index) / 25.0 - 80.0, 20.1))
+  regions = divide_among([at(0.0, -159.9)] + line)
+  expect regions.cells.all(cell => cell.neighbors.size == 2)
+  expect expect_quick_near_tie(regions, at(0.0, each(-69.9, -120.0))) == 0
 }
 
 // Whole numbers take about a hundred times as long as floats.
