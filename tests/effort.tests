@@ -111,6 +111,22 @@ test "an owner is found without trying every cell that its own only touches" {
   expect expect_quick_near_tie(regions, at(0.0, each(-69.9, -120.0))) == 0
 }
 
+test "places by a ring's pole take little work, though rounding moves sites off the ring" {
+  var rng = random.new(each(0..2))
+  (ring, pole) = each(Circle.all).sites_and_pole(2000, edit rng)
+  var positions = copy ring
+  for _ in 0..each(1, 4, 2000) {
+    moved = rng.below(ring.size)
+    positions[moved] = near(ring[moved], 2e-16, edit rng)
+  }
+
+  regions = divide_among(positions)
+  for spread in [1e-16, 1e-15, 1e-13, 1e-9] {
+    place = near(pole, spread, edit rng)
+    expect expect_quick_near_tie(regions, place) == first_nearest(regions, place)
+  }
+}
+
 // Whole numbers take about a hundred times as long as floats.
 fn expect_few_whole_numbers(regions: Regions<Int>, waypoints: [Direction]) -> List<Leg> {
   tested claim if succeeds {
