@@ -5,6 +5,25 @@ import vectors { Vec3, vec3 }
 
 pub data Vector { x: Integer, y: Integer, z: Integer }
 
+// A Vector as plain numbers, for claims.
+pub spec data VectorValue { x: Int, y: Int, z: Int }
+
+pub spec fn Vector.value(self) -> VectorValue {
+  VectorValue { x: @x.value(), y: @y.value(), z: @z.value() }
+}
+
+pub spec fn VectorValue.dot(self, other: VectorValue) -> Int {
+  @x * other.x + @y * other.y + @z * other.z
+}
+
+pub spec fn VectorValue.cross(self, other: VectorValue) -> VectorValue {
+  VectorValue {
+    x: @y * other.z - @z * other.y,
+    y: @z * other.x - @x * other.z,
+    z: @x * other.y - @y * other.x,
+  }
+}
+
 pub fn Vector.plus(self, other: Vector) -> Vector {
   Vector { x: @x.add(other.x), y: @y.add(other.y), z: @z.add(other.z) }
 }
@@ -21,7 +40,18 @@ pub fn Vector.dot(self, other: Vector) -> Integer {
   @x.mul(other.x).add(@y.mul(other.y)).add(@z.mul(other.z))
 }
 
+// Returns the sign of the dot product.
+pub fn Vector.sign_along(self, other: Vector) -> Int {
+  spec product = @value().dot(other.value())
+
+  claim result == if product > 0 { 1 } else if product < 0 { -1 } else { 0 }
+
+  @dot(other).sign()
+}
+
 pub fn Vector.cross(self, other: Vector) -> Vector {
+  claim result.value() == @value().cross(other.value())
+
   Vector {
     x: @y.mul(other.z).sub(@z.mul(other.y)),
     y: @z.mul(other.x).sub(@x.mul(other.z)),
@@ -55,6 +85,16 @@ pub spec fn Place.value(self) -> PlaceValue {
   }
 }
 
+pub spec fn PlaceValue.vector(self) -> VectorValue { VectorValue { x: @x, y: @y, z: @z } }
+
+pub spec fn PlaceValue.chord_to(self, other: PlaceValue) -> VectorValue {
+  VectorValue {
+    x: other.x * @length - @x * other.length,
+    y: other.y * @length - @y * other.length,
+    z: other.z * @length - @z * other.length,
+  }
+}
+
 pub spec fn PlaceValue.is_on_sphere(self) -> Bool {
   @length > 0 and @x * @x + @y * @y + @z * @z == @length * @length
 }
@@ -79,6 +119,8 @@ pub fn Place.compare_nearness(self, site: Place, rival: Place) -> Int {
 
 // Returns the straight line from this place to the other, scaled by both their lengths.
 pub fn Place.chord_to(self, other: Place) -> Vector {
+  claim result.value() == @value().chord_to(other.value())
+
   other.vector.scale(@length).minus(@vector.scale(other.length))
 }
 

@@ -7,6 +7,7 @@ import random
 import vectors { vec3 }
 import ./curve
 import ./direction { Direction }
+import ./fan { Fan }
 import ./mesh { Mesh }
 import ./point { Point, Target }
 
@@ -21,6 +22,8 @@ pub type Hull {
   pub readonly spokes: List<List<Spoke>>,
   pub readonly faces: List<[Size; 3]>,
   sample: Sample?,
+  // For the sites whose cells touch many more cells than they have neighbors.
+  fans: Map<Size, Fan>,
   // The answers for the places where many sites may tie, since a search has to visit them all.
   answers: List<Answer>,
 }
@@ -28,6 +31,7 @@ pub type Hull {
   claim if @sample is some(sample) {
     every site in sample.sites { site < @points.size }
   }
+  claim every site, fan in @fans { @is_fan_of(site, fan) }
   claim every answer in @answers { @is_right(answer.place, answer.site) }
 
 type Answer { place: Direction, site: Size }
@@ -62,7 +66,7 @@ pub fn Hull.new(take points: List<Point>) -> Hull {
 
   sample = Sample.from(points)
   spokes = List.filled(points.size, List<Spoke>())
-  var hull = Hull { points, spokes, faces: [], sample, answers: [] }
+  var hull = Hull { points, spokes, faces: [], sample, fans: Map(), answers: [] }
   if hull.points.size == 2 {
     for site in 0..2 {
       hull.spokes[site].push(Spoke { neighbor: 1 - site, face: 0 })
@@ -71,10 +75,35 @@ pub fn Hull.new(take points: List<Point>) -> Hull {
     hull.join(curve.insertion_order(hull.points))
   }
 
+  for site in 0..hull.points.size {
+    if hull.touches_many(site) {
+      neighbors = hull.spokes[site].map(spoke => hull.points[spoke.neighbor].direction)
+      hull.fans[site] = Fan(hull.points[site].direction, neighbors)
+    }
+  }
+
   var answers = List<Answer>()
   for place in hull.crowded_places() { answers.push(Answer { place, site: hull.search(place) }) }
   hull.answers = answers
   hull
+}
+
+// More spokes than this are too many to compare one by one, in whole numbers.
+const many_spokes = 128
+
+// If rounding moves a site just inside a ring, it gets spokes to many of the ring's sites, across
+// borders that are too short to count.
+fn Hull.touches_many(self, site: Size) -> Bool {
+  spokes = @spokes[site]
+  if spokes.size <= many_spokes { return false }
+
+  var touched = 0
+  for index in 2..spokes.size {
+    [a, b, c] = arrays.map([2, 1, 0], back => @points[spokes[index - back].neighbor])
+    if b.is_near_circle(c, @points[site], a) { touched += 1 }
+  }
+
+  touched > many_spokes
 }
 
 // Sites that tie are on one circle, and rounding only keeps many on a parallel or a meridian. This
@@ -94,7 +123,7 @@ fn Hull.crowded_places(self) -> List<Direction> {
 }
 
 fn Hull.join(edit self, take order: List<Size>) {
-  proved require @answers.is_empty()
+  proved require @fans.is_empty(), @answers.is_empty()
 
   var vertices = order.map(site => @points[site])
   (a, b, c) = (vertices[0], vertices[1], vertices[2])
@@ -128,7 +157,7 @@ fn Hull.join(edit self, take order: List<Size>) {
 
 // `sites` says which site each of the mesh's points is.
 fn Hull.read_mesh(edit self, solid: Mesh, sites: [Size]) {
-  proved require @answers.is_empty()
+  proved require @fans.is_empty(), @answers.is_empty()
 
   for vertex, site in sites {
     @spokes[site] = solid.edges_from(vertex).map(edge => {
@@ -187,10 +216,11 @@ fn Hull.walk_to(self, target: Target) -> Size {
   // The hull is convex, so a site with no nearer neighbor is the nearest of all.
   loop {
     var best = site
-    for index, spoke in @spokes[site] {
+    spokes = @contenders(site, target.direction)
+    for index, spoke in spokes {
       invariant if @are_shortcuts_right(target) {
         if best == site {
-          every passed in 0..index { not @is_nearer(place, @spokes[site][passed].neighbor, site) }
+          every passed in 0..index { not @is_nearer(place, spokes[passed].neighbor, site) }
         } else {
           @is_nearer(place, best, site)
         }
@@ -222,12 +252,13 @@ fn Hull.first_tied_with(self, nearest: Size, target: Target) -> Size {
       and every other in pending { tied.has(other) }
     invariant if is_sound { @is_explored(place, tied, pending) }
 
-    for index, Spoke { neighbor, .. } in @spokes[site] {
+    spokes = @contenders(site, target.direction)
+    for index, Spoke { neighbor, .. } in spokes {
       invariant tied.has(nearest)
         and is_least(first, tied)
         and every other in pending { tied.has(other) }
       invariant if is_sound { @is_explored(place, tied, pending + [site]) }
-      invariant if is_sound { @leads_to_no_more(place, tied, @spokes[site][..index]) }
+      invariant if is_sound { @leads_to_no_more(place, tied, spokes[..index]) }
 
       if not tied.has(neighbor) and @side(target, site, neighbor) == :on {
         first = min(first, neighbor)
@@ -242,6 +273,16 @@ fn Hull.first_tied_with(self, nearest: Size, target: Target) -> Size {
   }
 
   first
+}
+
+// Returns a site's spokes, but may leave out those to sites that are farther from the place.
+fn Hull.contenders(self, site: Size, place: Direction) -> List<Spoke> {
+  claim site < @spokes.size and every spoke in @spokes[site] {
+    result.has(spoke) or @is_nearer(place, site, spoke.neighbor)
+  }
+
+  fan = @fans.get(site) else return @spokes[site]
+  fan.contenders(place).map(index => @spokes[site][index])
 }
 
 fn Hull.side(self, target: Target, site: Size, rival: Size) -> point.Side {

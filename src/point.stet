@@ -67,6 +67,11 @@ pub fn Point.side_of_circle(self, a: Point, b: Point, c: Point) -> Side {
   side_from_sign(normal.dot(base.chord_to(@direction.exact())).sign())
 }
 
+// Whether this point is so near the circle through a, b and c that floats can't tell its side.
+pub fn Point.is_near_circle(self, a: Point, b: Point, c: Point) -> Bool {
+  @height_above(a, b, c).side() is none
+}
+
 // Returns this point's height above the triangle a, b, c, times twice the triangle's area.
 fn Point.height_above(self, a: Point, b: Point, c: Point) -> Estimate {
   (to_a, to_b, to_c) = (@chord_to(a), @chord_to(b), @chord_to(c))

@@ -18,6 +18,16 @@ spec fn Hull.is_right(self, place: Direction, site: Int) -> Bool {
     }
 }
 
+spec fn Hull.is_fan_of(self, site: Size, fan: Fan) -> Bool {
+  site < @points.size
+    and site < @spokes.size
+    and fan.site == @points[site].direction
+    and fan.neighbors.size == @spokes[site].size
+    and every index, spoke in @spokes[site] {
+      spoke.neighbor < @points.size and fan.neighbors[index] == @points[spoke.neighbor].direction
+    }
+}
+
 spec fn Hull.are_shortcuts_right(self, target: Target) -> Bool {
   opaque
 

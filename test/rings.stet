@@ -80,6 +80,12 @@ fn check_meridian() {
   check_owner(regions, at(1.0, 110.0), 199_999)
 }
 
+// Rounding puts site 0 a hair off the others' circle.
+fn check_bent_meridian() {
+  regions = divide_among([at(0.0, -159.9)] + meridian(20.1))
+  for place in [at(0.0, -69.9), at(0.0, -120.0)] { check_owner(regions, place, 0) }
+}
+
 fn check_shuffled_ring() {
   ordered = ring(30.0, count)
   shuffled = List.filled_by(count, index => ordered[(7919 * index + 12_345) % count])
@@ -109,6 +115,7 @@ fn check_ring_and_pole() {
 fn main() {
   check_equator()
   check_meridian()
+  check_bent_meridian()
   check_shuffled_ring()
   check_two_rings()
   check_ring_and_pole()
