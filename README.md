@@ -94,7 +94,19 @@ Changing one cell's reach changes no other cell's covered area or outline, and t
 ## Precision and speed
 Each place is rounded once, by about 1e-15 radians at most, to a point that's exactly on the sphere. From there, the hull, owners and the order of crossings are decided exactly, so sites can be millimeters apart on Earth. Corners are good to about 1e-14 radians. The areas add up to 4π within 1e-12, plus 1e-15 for each cell. So do the covered areas with the uncovered one, and a longer reach never covers less by more than that. A reach of one arcsecond gives areas that are good to six digits, but a wholly covered cell keeps its own area, and no covered area exceeds that. Its own may have fewer digits if the cell is under about 1e-8 radians wide.
 
-On one core, a million scattered sites took 7 seconds and 1 GB, and `owner` then took 7 microseconds. It's about as quick among sites along a curve. A million on one circle took 15 to 60 seconds to divide. `owner` and `journey` look at every neighbor of the cells that they pass, so they're slower near a cell that has thousands, as one can when most sites are along a line. In a cell with 200,000 neighbors, each place or waypoint took up to 9 milliseconds. `server` adds one distance to `owner`, and `areas_within` took under half as long as dividing, with one reach or with one for each cell. `neighbors_within` and `worst_served` also go through every cell, so keep their answers. test/large.stet times several layouts, and tests/effort.tests counts the work.
+On one core, a million scattered sites took 7 seconds and 1 GB, and `owner` then took 7 microseconds. It's about as quick among sites along a curve. A million on one circle took 15 to 60 seconds to divide. `server` adds one distance to `owner`, and `areas_within` took under half as long as dividing, with one reach or with one for each cell. `neighbors_within` and `worst_served` also go through every cell, so keep their answers. test/large.stet and test/rings.stet time several layouts, and tests/effort.tests counts the work.
+
+`owner` stays quick where many cells meet. The pole of a ring of 200,000 sites took under a microsecond. Where rounding had moved the place off the pole, or the sites off their circle, it took up to about 500. But it's slower near a cell that has thousands of neighbors, as one can when most sites are along a line. In a cell with 200,000, each place took up to 12 milliseconds.
+
+A journey's time goes by the cells that it touches and by their neighbors, so one with few legs can still be slow. These are the slow kinds, with or without a reach, timed among 200,000 sites on a ring:
+
+| A journey that | For example | Milliseconds |
+|-|-|-|
+| Leaves a cell with thousands of neighbors, or crosses one | From (80, 10) to (-80, 10), with the ring on latitude 30 and one more site at the North Pole | 120 to 180 |
+| Has waypoints in such a cell, and doesn't leave it | The way back | 2 or 3, and up to about 12 for each waypoint there |
+| Passes through a place where thousands of cells meet, or starts there. One that just misses it has a leg for each cell that it crosses | From (89, 90) to (89, 270), with the ring on the equator | 120 to 170 |
+
+For a journey, a cell can be as slow if it only touches thousands of others at a corner, as when rounding moves its site off their circle.
 
 ## Ties
 A tie is judged after places are rounded, so most places that are halfway on paper aren't ties. With sites at (0, 10) and (0, 30), the place (0, 20) goes to the one at longitude 30, whichever is listed first. If a place's distances from two sites differ by less than about 4e-15 radians, don't count on which of them gets it. It still has one owner, and always the same one.
@@ -122,7 +134,7 @@ These hold for every call that returns, within three limits:
 
 **Owners**
 - `owner` gives a cell that exists.
-- It gives the cell whose position is nearest after rounding, and the first of a tie. The search and its exact arithmetic are proved, but they rely on two things that are only tested:
+- It gives the cell whose position is nearest after rounding, and the first of a tie. The search, its exact arithmetic and the answers that `divide` keeps for the poles of rings are proved, but they rely on two things that are only tested:
   - `divide` links the right sites (their convex hull), so that the search can always step to a nearer site, or to one that ties.
   - The quick comparison in floats is right whenever it doesn't leave the answer to exact arithmetic.
 
@@ -166,5 +178,5 @@ The rest of the geometry is tested and not proved, and so is that no call panics
 - **Covered areas** match known shapes, what their outlines enclose, and the share of random places that are served. None is negative, they add up to the sphere with the uncovered area, and they grow with the reach. test/large.stet checks that they take no longer than dividing.
 - **Outlines** are on their cell's borders or its rim, and within reach. A marked leg is covered just if the places along it are.
 - **A reach for each cell** gives areas that add up to the sphere, and legs that are covered just if the places along them are. test/large.stet checks that its areas take no longer than dividing, and that `server` takes about as long as `owner`.
-- **The work** that `owner` and `journey` do stays small among sites along curves, and a journey uses floats to rule out most of a cell's neighbors.
+- **The work** that `owner` and `journey` do stays small among sites along curves, and so does `owner`'s at and around the poles of rings. A journey uses floats to rule out most of a cell's neighbors.
 - **The figures above** for rounding and for a tie between two sites, and the 1e-14 radians up to which a border or a leg is left out.
