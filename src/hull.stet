@@ -2,7 +2,6 @@
 
 part searchable
 
-import arrays
 import random
 import vectors { vec3 }
 import ./curve
@@ -99,8 +98,8 @@ fn Hull.touches_many(self, site: Size) -> Bool {
 
   var touched = 0
   for index in 2..spokes.size {
-    [a, b, c] = arrays.map([2, 1, 0], back => @points[spokes[index - back].neighbor])
-    if b.is_near_circle(c, @points[site], a) { touched += 1 }
+    (a, b, c) = (spokes[index - 2].neighbor, spokes[index - 1].neighbor, spokes[index].neighbor)
+    if @points[b].is_near_circle(@points[c], @points[site], @points[a]) { touched += 1 }
   }
 
   touched > many_spokes
@@ -112,10 +111,10 @@ fn Hull.crowded_places(self) -> List<Direction> {
   north = direction.toward(vec3(0.0, 0.0, 1.0))
   var places: List<Direction> = [north, north.opposite()]
   for face in @faces {
-    [a, b, c] = arrays.map(face, site => @points[site].direction)
-    if a.shares_meridian(b) and a.shares_meridian(c) {
-      places.push_unique(a.meridian_pole())
-      places.push_unique(a.meridian_pole().opposite())
+    first = @points[face[0]].direction
+    if face.all(site => first.shares_meridian(@points[site].direction)) {
+      places.push_unique(first.meridian_pole())
+      places.push_unique(first.meridian_pole().opposite())
     }
   }
 
