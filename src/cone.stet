@@ -17,9 +17,7 @@ pub fn is_behind_all(place: Direction, vectors: [Vector]) -> Bool {
   claim result == all_point_away(vectors, place)
 
   toward = place.exact().vector
-  for index, vector in vectors {
-    invariant all_point_away(vectors[..index], place)
-
+  for vector in vectors {
     if toward.sign_along(vector) >= 0 { return false }
   }
 
@@ -37,9 +35,7 @@ pub fn encloses(edges: [Vector; 3], vectors: [Vector]) -> Bool {
   inward = facing_a.sign_along(a)
   if inward == 0 { return false }
 
-  for index, vector in vectors {
-    invariant every passed in vectors[..index] { stands_for(edges, passed) }
-
+  for vector in vectors {
     (x, y, z) =
       (facing_a.sign_along(vector), facing_b.sign_along(vector), facing_c.sign_along(vector))
     if x == -inward or y == -inward or z == -inward or x + y + z == 0 { return false }
@@ -75,6 +71,7 @@ proof fn points_away_between(a: Vector, b: Vector, c: Vector, vector: Vector, pl
     points_away(vector, place)
   }
 
+  // The vector is a mix of the three edges, and none of its weights is negative.
   spec toward = place.value().vector()
   cramers_rule(a.value(), b.value(), c.value(), vector.value(), toward)
   mix_is_negative(

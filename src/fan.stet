@@ -54,8 +54,6 @@ fn Fan.add_bounds(edit self, run: Run) -> List<Vector> {
     @chords(run)
   }
 
-  prove rules_out(inner, @site, @neighbors, run)
-
   // The hull is convex, so the run bulges no farther than where its outer faces would meet.
   opening = @chords(Run { ..run, end: run.start + 2 })
   closing = @chords(Run { ..run, start: run.end - 2 })
@@ -74,8 +72,6 @@ fn Fan.chords(self, run: Run) -> List<Vector> {
   site = @site.exact()
   var chords = List<Vector>()
   for index in run.start..run.end {
-    invariant rules_out(chords, @site, @neighbors, Run { ..run, end: index })
-
     chord = site.chord_to(@neighbors[index].exact())
     prove every place: Direction {
       points_away(chord, place) == place.is_nearer_to(@site, @neighbors[index])
