@@ -1,7 +1,6 @@
 import random
 import vectors { vec3 }
-
-fn at(latitude: F64, longitude: F64) -> Direction { Direction.from_degrees(latitude, longitude) }
+import /tests/helpers/places { anywhere, at, random_vector }
 
 test "places that differ only by rounding coincide" {
   groups = group([
@@ -23,10 +22,8 @@ test "a chain of close sites doesn't stretch a group" {
 
 test "the grid finds what a search of every leader does" (seed: u32) {
   var rng = random.new(seed)
-  center = direction.toward(vec3(rng.normal(), rng.normal(), rng.normal())).vector()
-  positions = List.filled_by(100, _ => {
-    direction.toward(center + vec3(rng.normal(), rng.normal(), rng.normal()) * 3e-12)
-  })
+  center = anywhere(edit rng).vector()
+  positions = List.filled_by(100, _ => direction.toward(center + random_vector(edit rng) * 3e-12))
 
   var leaders = List<Direction>()
   for site, found in group(positions).of_site {

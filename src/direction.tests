@@ -1,7 +1,6 @@
 import math { pi }
 import random
-
-fn at(latitude: F64, longitude: F64) -> Direction { Direction.from_degrees(latitude, longitude) }
+import /tests/helpers/places { at }
 
 test "the axes are exact" {
   expect at(0.0, 0.0).vector() == vec3(1.0, 0.0, 0.0)

@@ -1,7 +1,6 @@
 import random
-import /tests/layouts { Layout, awkward_place, divide_among }
-
-fn at(latitude: F64, longitude: F64) -> Point { Point(Direction.from_degrees(latitude, longitude)) }
+import /tests/helpers/layouts { Layout, awkward_place }
+import /tests/helpers/places { at, divide_among, ring }
 
 fn expect_empty_circles(hull: Hull) {
   for site, spokes in hull.spokes {
@@ -21,15 +20,15 @@ fn expect_empty_circles(hull: Hull) {
 }
 
 test "one site has no spokes, and two have one each" {
-  expect Hull([at(1.0, 2.0)]).spokes == [[]]
-  pair = Hull([at(1.0, 2.0), at(3.0, 4.0)])
+  expect Hull([Point(at(1.0, 2.0))]).spokes == [[]]
+  pair = Hull([Point(at(1.0, 2.0)), Point(at(3.0, 4.0))])
   expect pair.spokes.map(spokes => spokes.map(spoke => spoke.neighbor)) == [[1], [0]]
 }
 
 test "scattered sites keep their numbers" (seed: u32) {
   var rng = random.new(seed)
   expect_empty_circles(Hull(List.filled_by(3 + rng.below(20), _ => {
-    at(rng.float() * 180.0 - 90.0, rng.float() * 360.0)
+    Point(at(rng.float() * 180.0 - 90.0, rng.float() * 360.0))
   })))
 }
 
@@ -38,10 +37,10 @@ test "sites on one circle have a hull, with or without one more that's off it" {
   is_meridian = each(false, true)
   var points = List.filled_by(count, index => {
     degrees = F64(index) * 15.0 - 90.0
-    if is_meridian { at(degrees, 0.0) } else { at(-40.0, degrees) }
+    Point(if is_meridian { at(degrees, 0.0) } else { at(-40.0, degrees) })
   })
 
-  if each(false, true) { points.push(at(10.0, 10.0)) }
+  if each(false, true) { points.push(Point(at(10.0, 10.0))) }
   expect_empty_circles(Hull(points))
 }
 
@@ -58,14 +57,11 @@ fn expect_first_nearest(hull: Hull, place: Direction) {
 }
 
 test "the walk finds the first of the nearest sites" (seed: u32) {
-  var rng = random.new(seed), grid = List<Point>()
-  for row in -2..=2 {
-    for column in 0..8 { grid.push(at(F64(row * 30), F64(column * 45))) }
-  }
-
-  hull = Hull(rng.sample(grid, 1 + rng.below(grid.size)))
+  var rng = random.new(seed)
+  grid = [-60.0, -30.0, 0.0, 30.0, 60.0].flat_map(latitude => ring(latitude, 8))
+  hull = Hull(rng.sample(grid, 1 + rng.below(grid.size)).map(place => Point(place)))
   for _ in 0..20 {
-    place = Direction.from_degrees(F64(rng.between(-6, 6) * 15), F64(rng.below(8) * 45))
+    place = at(F64(rng.between(-6, 6) * 15), F64(rng.below(8) * 45))
     expect_first_nearest(hull, place)
   }
 }

@@ -1,8 +1,8 @@
 import random
 import vectors { vec3 }
-import ./direction { Direction }
-
-fn at(latitude: F64, longitude: F64) -> Point { Point(Direction.from_degrees(latitude, longitude)) }
+import /tests/helpers/examples { octahedron }
+import /tests/helpers/places { at, random_vector, ring }
+import ./direction
 
 fn expect_convex_hull(mesh: Mesh) {
   expect mesh.face_count() == 2 * mesh.points.size - 4
@@ -21,15 +21,7 @@ fn expect_convex_hull(mesh: Mesh) {
 }
 
 test "the six axes make an octahedron" {
-  mesh = Mesh([
-    at(90.0, 0.0),
-    at(0.0, 0.0),
-    at(0.0, 90.0),
-    at(0.0, 180.0),
-    at(0.0, 270.0),
-    at(-90.0, 0.0),
-  ])
-
+  mesh = Mesh(octahedron().map(axis => Point(axis)))
   expect_convex_hull(mesh)
   around_pole = mesh.edges_from(0).map(edge => mesh.destination(edge))
   expect around_pole.size == 4
@@ -40,14 +32,15 @@ test "every point is on the hull, however tight the cluster" (seed: u32) {
   var rng = random.new(seed)
   spread = 10.0.powi(1 - rng.below(13))
   expect_convex_hull(Mesh(List.filled_by(4 + rng.below(30), _ => {
-    offset = vec3(rng.normal(), rng.normal(), rng.normal()) * spread
+    offset = random_vector(edit rng) * spread
     Point(direction.toward(vec3(0.3, -0.5, 0.8) + offset))
   })))
 }
 
 test "a grid has a hull, in whatever order its points come" (seed: u32) {
   var rng = random.new(seed)
-  var grid = List.filled_by(18, index => at(F64(index / 6 * 40 - 40), F64(index % 6 * 60)))
+  var grid = [-40.0, 0.0, 40.0].flat_map(latitude => ring(latitude, 6))
   rng.shuffle(edit grid)
-  expect_convex_hull(Mesh([at(90.0, 0.0), at(-90.0, 0.0), at(1.0, 0.0), at(1.0, 90.0)] + grid))
+  places = [at(90.0, 0.0), at(-90.0, 0.0), at(1.0, 0.0), at(1.0, 90.0)] + grid
+  expect_convex_hull(Mesh(places.map(place => Point(place))))
 }

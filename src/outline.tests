@@ -1,5 +1,5 @@
 import random
-import /tests/layouts { anywhere, on_circle }
+import /tests/helpers/places { anywhere, on_circle }
 import ./point { Point }
 
 // Rounding scatters these sites' corners in a long chain, whose links are negligibly short.

@@ -1,39 +1,39 @@
 import random { Rng }
-
-fn at(latitude: F64, longitude: F64) -> Point { Point(Direction.from_degrees(latitude, longitude)) }
+import /tests/helpers/places { anywhere, at, random_vector }
 
 test "a point is inside, on or outside a parallel, by however little" {
-  (a, b, c) = (at(30.0, 0.0), at(30.0, 100.0), at(30.0, 217.3))
-  expect at(30.00000000000001, 55.5).side_of_circle(a, b, c) == :inside
-  expect at(30.0, 55.5).side_of_circle(a, b, c) == :on
-  expect at(29.99999999999999, 55.5).side_of_circle(a, b, c) == :outside
-  expect at(90.0, 0.0).side_of_circle(a, c, b) == :outside
+  (a, b, c) = (Point(at(30.0, 0.0)), Point(at(30.0, 100.0)), Point(at(30.0, 217.3)))
+  expect Point(at(30.00000000000001, 55.5)).side_of_circle(a, b, c) == :inside
+  expect Point(at(30.0, 55.5)).side_of_circle(a, b, c) == :on
+  expect Point(at(29.99999999999999, 55.5)).side_of_circle(a, b, c) == :outside
+  expect Point(at(90.0, 0.0)).side_of_circle(a, c, b) == :outside
   expect circle_center(a, b, c).latitude().is_near(90.0, 1e-13)
 }
 
 test "the corners of a box of latitudes and longitudes lie on one circle" {
   (south, west, size) = (each(-71.3, 0.0, 44.9), each(44.99, 179.5), each(1e-9, 0.1, 33.0))
   (north, east) = (south + size, west + size)
-  expect at(north, west).side_of_circle(at(south, west), at(south, east), at(north, east)) == :on
+  (a, b, c) = (Point(at(south, west)), Point(at(south, east)), Point(at(north, east)))
+  expect Point(at(north, west)).side_of_circle(a, b, c) == :on
 }
 
 test "a meridian and its opposite lie on one circle" {
   east = each(0.0, 12.25, 45.0, 135.0)
-  (a, b, c) = (at(10.0, east), at(-63.0, east), at(5.0, east - 180.0))
-  expect at(77.7, east + 180.0).side_of_circle(a, b, c) == :on
+  (a, b, c) = (Point(at(10.0, east)), Point(at(-63.0, east)), Point(at(5.0, east - 180.0)))
+  expect Point(at(77.7, east + 180.0)).side_of_circle(a, b, c) == :on
 }
 
 test "a target is on a border, or off it by however little" {
-  (north, south) = (at(20.0, 7.0), at(-20.0, 7.0))
-  expect Target(Direction.from_degrees(1e-15, 50.0)).side_of_border(north, south) == :inside
-  expect Target(Direction.from_degrees(0.0, 50.0)).side_of_border(north, south) == :on
-  expect Target(Direction.from_degrees(-1e-15, 50.0)).side_of_border(north, south) == :outside
+  (north, south) = (Point(at(20.0, 7.0)), Point(at(-20.0, 7.0)))
+  expect Target(at(1e-15, 50.0)).side_of_border(north, south) == :inside
+  expect Target(at(0.0, 50.0)).side_of_border(north, south) == :on
+  expect Target(at(-1e-15, 50.0)).side_of_border(north, south) == :outside
 }
 
 // The points are on a tilted circle but for rounding, so that floats alone would often be wrong.
 test "the shortcuts in floats agree with whole numbers" (seed: u32) {
   var rng = random.new(seed)
-  axis = direction.toward(vec3(rng.normal(), rng.normal(), rng.normal()))
+  axis = anywhere(edit rng)
   across = axis.vector().unit_perpendicular() else panic("an axis has length 1")
   radius = 10.0.powi(-rng.below(11))
   arc = 6.0 * 10.0.powi(-rng.below(2))
@@ -66,8 +66,6 @@ fn points_at_any_scale(count: Size, edit rng: Rng) -> List<Point> {
   })
 }
 
-fn random_vector(edit rng: Rng) -> Vec3<F64> { vec3(rng.normal(), rng.normal(), rng.normal()) }
-
 // The true value is `numerator` over the product of `lengths`.
 fn expect_within_a_fifth(estimate: Estimate, numerator: Integer, lengths: [Integer]) {
   var denominator = Integer.from_int(1)
@@ -82,7 +80,7 @@ test "rounding moves a lead by at most a fifth of its margin" (seed: u32) {
   var rng = random.new(seed)
   for _ in 0..30 {
     [site, rival, near] = points_at_any_scale(3, edit rng) else panic("there are three")
-    place = if rng.chance(0.5) { near.direction } else { direction.toward(random_vector(edit rng)) }
+    place = if rng.chance(0.5) { near.direction } else { anywhere(edit rng) }
     (from, to, target) = (rival.direction.exact(), site.direction.exact(), place.exact())
     expect_within_a_fifth(Target(place).lead(site, rival), target.vector.dot(from.chord_to(to)), [
       target.length,

@@ -4,6 +4,8 @@
 import globe { CellReach, Direction, Reach, Reaches, Regions, Site }
 import math { pi }
 import random { Rng }
+import /tests/helpers/checks { Wrong, area_tolerance, neighbor_of }
+import /tests/helpers/places { anywhere, at }
 
 type Layout = scattered | town | grid | ring | ring_and_pole | tilted_ring | repeats
 
@@ -12,26 +14,17 @@ fn Layout.position(self, index: Size, count: Size, edit rng: Rng) -> Direction {
   side = count.isqrt() + 1
   match self {
     :scattered => anywhere(edit rng)
-    :town => Direction.from_degrees(51.5 + 0.01 * rng.normal(), 0.01 * rng.normal())
-    :grid => Direction.from_degrees(
-      180.0 * F64(index / side) / F64(side) - 90.0,
-      360.0 * F64(index % side) / F64(side),
-    )
-    :ring => Direction.from_degrees(30.0, 360.0 * turn)
-    :ring_and_pole => Direction.from_degrees(if index == 0 { 90.0 } else { 30.0 }, 360.0 * turn)
+    :town => at(51.5 + 0.01 * rng.normal(), 0.01 * rng.normal())
+    :grid => at(180.0 * F64(index / side) / F64(side) - 90.0, 360.0 * F64(index % side) / F64(side))
+    :ring => at(30.0, 360.0 * turn)
+    :ring_and_pole => at(if index == 0 { 90.0 } else { 30.0 }, 360.0 * turn)
     :tilted_ring => {
       (cos, sin) = ((2.0 * pi * turn).cos(), (2.0 * pi * turn).sin())
       Direction.from_vector(cos + 0.3, 0.6 * sin, 0.8 * sin)
     }
-    :repeats => Direction.from_degrees(F64(rng.below(3)), F64(rng.below(3)))
+    :repeats => at(F64(rng.below(3)), F64(rng.below(3)))
   }
 }
-
-fn anywhere(edit rng: Rng) -> Direction {
-  Direction.from_vector(rng.normal(), rng.normal(), rng.normal())
-}
-
-data Wrong { problem: Text }
 
 fn check_nearest(regions: Regions<Int>, cell: Size, place: Direction) {
   distance = regions.cells[cell].position.distance_to(place)
@@ -49,7 +42,7 @@ fn check_cells(regions: Regions<Int>) {
   }
 
   total = math.exact_sum(regions.cells.map(cell => cell.area))
-  if not total.is_near(4.0 * pi, 1e-12 + 1e-15 * F64(regions.cells.size)) {
+  if not total.is_near(4.0 * pi, area_tolerance(regions)) {
     fail Wrong { problem: "the areas add up to {total}" }
   }
 }
@@ -59,7 +52,7 @@ fn check_cells(regions: Regions<Int>) {
 fn check_reaches(regions: Regions<Int>, waypoints: [Direction]) -> Duration {
   distances = regions.cells.map(cell => cell.position.distance_to(cell.corners[0])).sorted()
   usual = distances[distances.size / 2]
-  tolerance = 1e-12 + 1e-15 * F64(regions.cells.size)
+  tolerance = area_tolerance(regions)
   worst = regions.worst_served().distance
   var slowest = 0s, uncovered = 4.0 * pi
   for radians in [0.5 * usual, 0.9 * usual, usual, usual + 1e-15, worst - 1e-13, worst].sorted() {
@@ -95,7 +88,7 @@ fn check_own_reaches(regions: Regions<Int>, places: [Direction], edit rng: Rng) 
   reaches = regions.reaches(distances)
   areas = regions.areas_within(reaches)
   total = math.exact_sum(areas.covered) + areas.uncovered
-  if not total.is_near(4.0 * pi, 1e-12 + 1e-15 * F64(regions.cells.size)) {
+  if not total.is_near(4.0 * pi, area_tolerance(regions)) {
     fail Wrong { problem: "with a reach for each cell, the areas add up to {total}" }
   }
 
@@ -133,10 +126,7 @@ fn time_areas(regions: Regions<Int>, reach: any CellReach) -> Duration {
 
 // Returns the cells across the borders in a cell's outline, in ascending order.
 fn across_outline(regions: Regions<Int>, cell: Size, reach: any CellReach) -> List<Size> {
-  var across = regions.outline_within(cell, reach).filter_map(arc => {
-    if arc is :border(border) { border.neighbor } else { none }
-  })
-
+  var across = regions.outline_within(cell, reach).filter_map(arc => neighbor_of(arc))
   across.sort()
   across.dedup()
   across

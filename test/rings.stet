@@ -1,24 +1,14 @@
 // Checks owners and journeys at the poles of rings of 200,000 sites, and prints how long they took.
 
-import globe { Direction, Reach, Regions, Site }
+import globe { Direction, Reach, Regions }
 import random
+import /tests/helpers/checks { Wrong }
+import /tests/helpers/places { at, divide_among, ring }
 
 const count = 200_000
 
-data Wrong { problem: Text }
-
-fn at(latitude: F64, longitude: F64) -> Direction { Direction.from_degrees(latitude, longitude) }
-
-fn ring(latitude: F64, size: Size) -> List<Direction> {
-  List.filled_by(size, index => at(latitude, 360.0 * F64(index) / F64(size)))
-}
-
 fn meridian(longitude: F64) -> List<Direction> {
   List.filled_by(count, index => at(-80.0 + 160.0 * F64(index) / F64(count), longitude))
-}
-
-fn divide_among(positions: [Direction]) -> Regions<Int> {
-  globe.divide(positions.map(position => Site<Int> { label: 0, position }))
 }
 
 fn check_time(what: Str, started: MonotonicTime) {

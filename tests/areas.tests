@@ -1,6 +1,8 @@
 import math { pi }
 import random
-import ./layouts { Layout, anywhere, at, divide_among, octahedron }
+import ./helpers/examples { octahedron }
+import ./helpers/layouts { Layout }
+import ./helpers/places { anywhere, at, divide_among }
 
 test "one cell is the whole sphere, and two are halves" {
   expect divide_among([at(1.0, 2.0)]).cells[0].area == 4.0 * pi

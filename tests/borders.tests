@@ -2,7 +2,10 @@ import globe { Regions }
 import math { pi, tau }
 import random
 import vectors { vec3 }
-import ./layouts { Layout, at, divide_among, is_within, octahedron, on_circle, toward }
+import ./helpers/checks { is_within }
+import ./helpers/examples { octahedron }
+import ./helpers/layouts { Layout }
+import ./helpers/places { at, divide_among, on_circle, ring, toward }
 
 fn expect_valid_borders(regions: Regions<Int>) {
   for number, cell in regions.cells {
@@ -52,7 +55,7 @@ test "two cells are parted by a whole circle" {
 test "sites on one circle have cells like the segments of an orange" {
   latitude = each(0.0, 60.0, -89.999)
   count = each(3, 4, 36)
-  regions = divide_among(List.filled_by(count, index => at(latitude, F64(index * 10))))
+  regions = divide_among(ring(latitude, count, span: F64(count * 10)))
   expect_valid_borders(regions)
   for number, cell in regions.cells {
     [first, second] = cell.corners else panic("a segment has two corners")

@@ -2,18 +2,18 @@ import globe { Arc, Areas, Direction, Regions }
 import math { pi, tau }
 import random
 import vectors { Vec3 }
-import ./layouts { Layout, anywhere, at, divide_among, octahedron, on_circle }
-import ./reaches {
-  airport_reaches, airports, arcsecond, awkward_reach, degrees, degrees_each, km, north_pole, pair,
-  pair_from_three, radians, star_reaches, stars,
+import ./helpers/checks { area_tolerance }
+import ./helpers/distances { arcsecond, awkward_reach, degrees, degrees_each, km, radians }
+import ./helpers/examples {
+  airport_reaches, airports, north_pole, octahedron, pair, pair_from_three, star_reaches, stars,
 }
+import ./helpers/layouts { Layout }
+import ./helpers/places { anywhere, divide_among, ring }
 
 // Each cell's covered area, and then the uncovered one.
 fn describe(areas: Areas) -> Text {
   (areas.covered + [areas.uncovered]).map(area => area.to_fixed(7)).join(" ")
 }
-
-fn tolerance(regions: Regions<Int>) -> F64 { 1e-12 + 1e-15 * F64(regions.cells.size) }
 
 test "a lone site covers a cap" {
   areas = north_pole().areas_within(degrees(60.0))
@@ -82,10 +82,7 @@ test "a reach of one arcsecond gives six digits for the narrowest of cells" {
 
 test "sites on a parallel share a cap round the pole" {
   count = each(3, 36, 1000)
-  regions = divide_among(List.filled_by(count, index => {
-    at(89.9999999, 360.0 * F64(index) / F64(count))
-  }))
-
+  regions = divide_among(ring(89.9999999, count))
   reach = each(0.5, pi / 2.0, 3.0)
   for area in regions.areas_within(radians(reach)).covered {
     expect (area * F64(count)).is_near(tau * (1.0 - reach.cos()), 2e-8)
@@ -98,7 +95,7 @@ test "areas add up to the sphere, and none is negative" (layout: Layout, seed: u
   Areas { covered, uncovered } = regions.areas_within(awkward_reach(regions, edit rng))
   expect uncovered >= 0.0
   for number, area in covered { expect 0.0 <= area <= regions.cells[number].area }
-  expect math.exact_sum(covered + [uncovered]).is_near(4.0 * pi, tolerance(regions))
+  expect math.exact_sum(covered + [uncovered]).is_near(4.0 * pi, area_tolerance(regions))
 }
 
 // No rim is longer than a great circle, so that limits how much a longer reach can add.
@@ -109,7 +106,7 @@ test "a longer reach never covers less, nor suddenly more" (layout: Layout, seed
   before = regions.areas_within(radians(reach))
   for step in [4e-16, 1e-14, 1e-13, 1e-11, 1e-6, 0.1] {
     after = regions.areas_within(radians(reach + step))
-    expect after.uncovered <= before.uncovered + tolerance(regions)
+    expect after.uncovered <= before.uncovered + area_tolerance(regions)
     for number, area in after.covered {
       expect -1e-13 <= area - before.covered[number] <= tau * step + 1e-12
     }

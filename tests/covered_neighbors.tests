@@ -1,10 +1,11 @@
 import math { pi }
 import random
-import ./layouts { Layout, at, divide_among, octahedron }
-import ./reaches {
-  airport_reaches, airports, arcsecond, awkward_reach, degrees, degrees_each, km, north_pole, pair,
-  pair_from_three, radians, star_reaches, stars,
+import ./helpers/distances { arcsecond, awkward_reach, degrees, degrees_each, km, radians }
+import ./helpers/examples {
+  airport_reaches, airports, north_pole, octahedron, pair, pair_from_three, star_reaches, stars,
 }
+import ./helpers/layouts { Layout }
+import ./helpers/places { at, divide_among }
 
 test "a lone cell has no neighbor within any reach" {
   expect north_pole().neighbors_within(radians(each(0.0, 1.0, 4.0))) == [[]]

@@ -5,7 +5,7 @@ import math { tau }
 import random { Rng }
 import /src/exact { Vector }
 import /src/point { Point, Target }
-import ./layouts { anywhere, at, divide_among, near, on_circle }
+import ./helpers/places { anywhere, at, divide_among, near, on_circle, ring }
 
 fn expect_quick_owners(regions: Regions<Int>, places: [Direction]) {
   tested claim Target.side_of_border.calls.size <= 300 * places.size
@@ -47,7 +47,7 @@ test "an owner takes few comparisons, whatever shape the sites make" {
 }
 
 test "the owner of a ring's pole is found without going round the ring" {
-  regions = divide_among(List.filled_by(4000, index => at(0.0, 360.0 * F64(index) / 4000.0)))
+  regions = divide_among(ring(0.0, 4000))
   expect_quick_owners(regions, [at(90.0, 0.0), at(-90.0, 77.0)])
 }
 
@@ -74,10 +74,10 @@ fn Circle.sites_and_pole(self, count: Size, edit rng: Rng) -> (List<Direction>, 
 
 test "a place where many cells meet takes few comparisons, and goes to the first" {
   var rng = random.new(each(0..6))
-  (ring, pole) = each(Circle.all).sites_and_pole(500, edit rng)
-  beyond = pole.distance_to(ring[0]) + 0.01
+  (circle, pole) = each(Circle.all).sites_and_pole(500, edit rng)
+  beyond = pole.distance_to(circle[0]) + 0.01
   others = List.filled_by(each(0, 2, 200), _ => anywhere(edit rng))
-  var positions = others.filter(other => pole.distance_to(other) > beyond) + ring
+  var positions = others.filter(other => pole.distance_to(other) > beyond) + circle
   if rng.chance(0.5) { rng.shuffle(edit positions) }
 
   regions = divide_among(positions)
@@ -113,11 +113,11 @@ test "an owner is found without trying every cell that its own only touches" {
 
 test "places by a ring's pole take little work, though rounding moves sites off the ring" {
   var rng = random.new(each(0..2))
-  (ring, pole) = each(Circle.all).sites_and_pole(2000, edit rng)
-  var positions = copy ring
+  (circle, pole) = each(Circle.all).sites_and_pole(2000, edit rng)
+  var positions = copy circle
   for _ in 0..each(1, 4, 2000) {
-    moved = rng.below(ring.size)
-    positions[moved] = near(ring[moved], 2e-16, edit rng)
+    moved = rng.below(circle.size)
+    positions[moved] = near(circle[moved], 2e-16, edit rng)
   }
 
   regions = divide_among(positions)
@@ -150,8 +150,8 @@ test "a track within one cell doesn't work out each of its neighbors exactly" {
 test "a journey's exact work goes by its waypoints and legs, and not by its cells' neighbors" {
   var rng = random.new(each(0..4))
   (center, radius) = (anywhere(edit rng), 0.2 + rng.float())
-  ring = List.filled_by(1000, index => on_circle(center, radius, tau * F64(index) / 1000.0))
-  regions = divide_among([center] + ring)
+  circle = List.filled_by(1000, index => on_circle(center, radius, tau * F64(index) / 1000.0))
+  regions = divide_among([center] + circle)
 
   // It wanders inside the middle cell, back and forth across its border, or outside it.
   start = on_circle(center, radius * each(0.1, 0.5, 0.9), tau * rng.float())

@@ -1,7 +1,10 @@
 import globe { Direction, OppositeWaypoints, Regions }
 import math { pi }
 import random
-import ./layouts { Layout, among, at, awkward_place, divide_among, is_within, octahedron, toward }
+import ./helpers/checks { is_within }
+import ./helpers/examples { octahedron }
+import ./helpers/layouts { Layout, among, awkward_place }
+import ./helpers/places { at, divide_among, ring, toward }
 
 fn cells_along(regions: Regions<Int>, waypoints: [Direction]) -> List<Size> {
   regions.journey(waypoints).map(leg => leg.cell)
@@ -42,13 +45,13 @@ test "opposite waypoints are refused, and nearly opposite ones aren't" {
 expect "{OppositeWaypoints { index: 1 }}".starts_with("waypoints 1 and 2 are opposite")
 
 test "a journey through a corner leaves out the cells that it only touches" {
-  regions = divide_among(List.filled_by(12, index => at(40.0, F64(index * 30))))
+  regions = divide_among(ring(40.0, 12))
   expect cells_along(regions, [at(10.0, 92.0), at(10.0, 272.0)]) == [3, 9]
 }
 
 // The route cuts across the tip of a cell at the pole, for twice its distance from the pole.
 test "a journey lists a cell once it's in it for more than 1e-14" {
-  regions = divide_among(List.filled_by(4, index => at(0.0, F64(index * 90))))
+  regions = divide_among(ring(0.0, 4))
   length = each(0.9e-14, 1.1e-14)
   waypoints = [1.0, -1.0].map(x => Direction.from_vector(x, length / 2.0, 1.0))
   expect cells_along(regions, waypoints).has(1) == (length > 1e-14)
@@ -56,7 +59,7 @@ test "a journey lists a cell once it's in it for more than 1e-14" {
 
 // The route is in each of these cells for under 2e-15, and in all of them for 3.7e-14.
 test "a run of cells that are each too short to list is thinned out, and leaves no gap" {
-  regions = divide_among(List.filled_by(360, index => at(0.0, F64(index))))
+  regions = divide_among(ring(0.0, 360))
   (start, end) = (Direction.from_vector(1.0, 1e-13, 1.0), Direction.from_vector(-1.0, 1e-13, 1.0))
   expect cells_along(regions, [start, end]).count(cell => 80 <= cell <= 100) is 3 | 4
   expect_legs_on_route(regions, start, end)

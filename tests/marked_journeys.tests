@@ -1,11 +1,12 @@
 import globe { CellReach, Direction, Leg, MarkedLeg, OppositeWaypoints, Regions }
 import math { pi }
 import random { Rng }
-import ./layouts { Layout, anywhere, at, awkward_place, divide_among, near, on_circle, toward }
-import ./reaches {
-  airport_reaches, airports, arcsecond, awkward_distances, awkward_reach, degrees, degrees_each,
-  earth_radius_km, km, north_pole, pair, pair_from_three, radians, stars,
+import ./helpers/distances {
+  arcsecond, awkward_distances, awkward_reach, degrees, degrees_each, earth_radius_km, km, radians,
 }
+import ./helpers/examples { airport_reaches, airports, north_pole, pair, pair_from_three, stars }
+import ./helpers/layouts { Layout, awkward_place }
+import ./helpers/places { at, divide_among, near, toward }
 
 // Gives each leg's cell, a + if it's covered or else a -, and how far the journey has then gone.
 fn describe(legs: [MarkedLeg], units_per_radian: F64 = 180.0 / pi) -> Text {

@@ -1,7 +1,9 @@
 import globe { Direction }
 import random
 import vectors { vec3 }
-import ./layouts { Layout, at, divide_among, octahedron, toward }
+import ./helpers/examples { octahedron }
+import ./helpers/layouts { Layout }
+import ./helpers/places { at, divide_among, ring, toward }
 
 test "one cell has no neighbors, and two have each other" {
   expect divide_among([at(1.0, 2.0)]).cells[0].neighbors.is_empty()
@@ -16,7 +18,7 @@ test "each of the six axes neighbors all but its opposite" {
 
 test "a site on a circle neighbors just the two beside it" {
   latitude = each(0.0, 45.0, 89.9999)
-  regions = divide_among(List.filled_by(100, index => at(latitude, F64(index) * 0.7)))
+  regions = divide_among(ring(latitude, 100, span: 70.0))
   for number, cell in regions.cells {
     expect cell.neighbors == [(number + 1) % 100, (number + 99) % 100].sorted()
   }

@@ -1,11 +1,15 @@
 import globe { Arc, Direction, Reach, Regions }
 import math { pi, tau }
 import random
-import ./layouts { Layout, at, divide_among, is_within, octahedron, toward }
-import ./reaches {
-  airports, arcsecond, awkward_reach, degrees, degrees_each, earth_radius_km, km, neighbor_of,
-  north_pole, pair, pair_from_three, radians, star_reaches, stars,
+import ./helpers/checks { is_within, neighbor_of }
+import ./helpers/distances {
+  arcsecond, awkward_reach, degrees, degrees_each, earth_radius_km, km, radians,
 }
+import ./helpers/examples {
+  airports, north_pole, octahedron, pair, pair_from_three, star_reaches, stars,
+}
+import ./helpers/layouts { Layout }
+import ./helpers/places { at, divide_among }
 
 // Names each arc, with its length in degrees.
 fn describe(arcs: [Arc]) -> List<Text> {

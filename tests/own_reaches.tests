@@ -6,11 +6,11 @@ import math { pi }
 import random
 import sim
 import tasks
-import ./layouts { Layout, at, awkward_place, divide_among }
-import ./reaches {
-  awkward_distances, awkward_reach, degrees, degrees_each, neighbor_of, pair, pair_from_three,
-  radians, star_reaches, stars,
-}
+import ./helpers/checks { area_tolerance, neighbor_of }
+import ./helpers/distances { awkward_distances, awkward_reach, degrees, degrees_each, radians }
+import ./helpers/examples { pair, pair_from_three, star_reaches, stars }
+import ./helpers/layouts { Layout, awkward_place }
+import ./helpers/places { at, divide_among }
 
 test "distances are refused unless there's one for each cell" {
   distances = List.filled(each(0, 1, 3), each(0.1, -0.1))
@@ -129,7 +129,7 @@ test "a cell's area and outline are those of its own distance" (layout: Layout, 
   }
 
   total = math.exact_sum(areas.covered + [areas.uncovered])
-  expect areas.uncovered >= 0.0 and total.is_near(4.0 * pi, 1e-12 + 1e-15 * F64(distances.size))
+  expect areas.uncovered >= 0.0 and total.is_near(4.0 * pi, area_tolerance(regions))
 }
 
 test "cells are neighbors just if each one's outline has the other" (layout: Layout, seed: u32) {

@@ -1,6 +1,8 @@
 import globe { Direction, NoSites, Site }
 import random
-import ./layouts { Layout, among, at, divide_among, is_within }
+import ./helpers/checks { is_within }
+import ./helpers/layouts { Layout, among }
+import ./helpers/places { at, divide_among, ring }
 
 expect globe.divide(List<Site<Text>>()) fails NoSites {}
 
@@ -64,10 +66,10 @@ test "rounding never gives a place to a site that's 4e-15 radians farther" {
 }
 
 test "a corner belongs to the first of all the sites that meet there" (seed: u32) {
-  var rng = random.new(seed), ring = List.filled_by(12, index => at(50.0, F64(index * 30)))
-  rng.shuffle(edit ring)
-  expect divide_among([at(-20.0, 0.0)] + ring).owner(at(90.0, 0.0)) == 1
-  expect divide_among(ring).owner(at(-90.0, 0.0)) == 0
+  var rng = random.new(seed), sites = ring(50.0, 12)
+  rng.shuffle(edit sites)
+  expect divide_among([at(-20.0, 0.0)] + sites).owner(at(90.0, 0.0)) == 1
+  expect divide_among(sites).owner(at(-90.0, 0.0)) == 0
 }
 
 test "a place's owner is its nearest site" (layout: Layout, seed: u32) {

@@ -1,8 +1,11 @@
 import globe { Reach, ReachError }
 import math { pi }
 import random
-import ./layouts { Layout, at, awkward_place, nearest_distance, toward }
-import ./reaches { airports, awkward_reach, degrees, km, north_pole, pair, radians }
+import ./helpers/checks { nearest_distance }
+import ./helpers/distances { awkward_reach, degrees, km, radians }
+import ./helpers/examples { airports, north_pole, pair }
+import ./helpers/layouts { Layout, awkward_place }
+import ./helpers/places { at, toward }
 
 test "a reach that's negative or isn't finite is refused" {
   expect Reach.from_radians(each(-0.1, -5e-324)) fails :negative

@@ -1,9 +1,10 @@
 import math { pi }
 import random
-import ./layouts {
-  Layout, anywhere, at, awkward_place, divide_among, near, nearest_distance, octahedron, on_grid,
-}
-import ./reaches { airports, earth_radius_km, north_pole, pair, radians }
+import ./helpers/checks { nearest_distance }
+import ./helpers/distances { earth_radius_km, radians }
+import ./helpers/examples { airports, north_pole, octahedron, pair }
+import ./helpers/layouts { Layout, awkward_place, on_grid }
+import ./helpers/places { anywhere, at, divide_among, near }
 
 test "a lone site serves its opposite worst" (seed: u32) {
   worst = north_pole().worst_served()

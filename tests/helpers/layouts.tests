@@ -1,37 +1,10 @@
 // Sites for the tests to divide the sphere among, most of them awkward.
 
-import globe { Direction, Regions, Site }
+import globe { Direction, Regions }
 import math { tau }
 import random { Rng }
-import vectors { Vec3, vec3 }
-
-pub fn at(latitude: F64, longitude: F64) -> Direction {
-  Direction.from_degrees(latitude, longitude)
-}
-
-pub fn toward(vector: Vec3<F64>) -> Direction {
-  Direction.from_vector(vector.x, vector.y, vector.z)
-}
-
-// Each site's label is its index.
-pub fn divide_among(positions: [Direction]) -> Regions<Int> {
-  globe.divide(List.filled_by(positions.size, index => {
-    Site<Int> { label: index, position: positions[index] }
-  }))
-}
-
-pub fn octahedron() -> List<Direction> {
-  [at(90.0, 0.0), at(0.0, 0.0), at(0.0, 90.0), at(0.0, 180.0), at(0.0, -90.0), at(-90.0, 0.0)]
-}
-
-fn random_vector(edit rng: Rng) -> Vec3<F64> { vec3(rng.normal(), rng.normal(), rng.normal()) }
-
-pub fn anywhere(edit rng: Rng) -> Direction { toward(random_vector(edit rng)) }
-
-// Returns a place about `spread` radians from the center.
-pub fn near(center: Direction, spread: F64, edit rng: Rng) -> Direction {
-  toward(center.vector() + random_vector(edit rng) * spread)
-}
+import vectors { vec3 }
+import ./places { anywhere, at, divide_among, near, on_circle, toward }
 
 // Returns a place on a coarse grid, where repeats, poles, ties and shared circles are common.
 pub fn on_grid(edit rng: Rng) -> Direction {
@@ -75,14 +48,6 @@ fn on_lattice(edit rng: Rng) -> Direction {
   }
 }
 
-pub fn on_circle(center: Direction, radius: F64, turn: F64) -> Direction {
-  axis = center.vector()
-  across = axis.unit_perpendicular() else panic("a direction has length 1")
-  toward(
-    axis * radius.cos() + (across * turn.cos() + axis.cross(across) * turn.sin()) * radius.sin()
-  )
-}
-
 // Returns a few sites more often than many.
 pub fn Layout.regions(self, edit rng: Rng) -> Regions<Int> {
   count = 1 + rng.below(if rng.chance(0.3) { 5 } else { 30 })
@@ -107,16 +72,4 @@ pub fn awkward_place(regions: Regions<Int>, edit rng: Rng) -> Direction {
   borders = regions.borders(rng.below(regions.cells.size))
   if borders.is_empty() or rng.chance(0.4) { return among(regions, edit rng) }
   borders[rng.below(borders.size)].point_at(if rng.chance(0.5) { 0.0 } else { rng.float() })
-}
-
-// Returns the distance from a place to the nearest cell's position, by trying them all.
-pub fn nearest_distance(regions: Regions<Int>, place: Direction) -> F64 {
-  var least = F64.infinity()
-  for cell in regions.cells { least = min(least, cell.position.distance_to(place)) }
-  least
-}
-
-// Whether a place is in a cell or on its border, as far as floats can tell.
-pub fn is_within(regions: Regions<Int>, cell: Size, place: Direction, slack: F64) -> Bool {
-  regions.cells[cell].position.distance_to(place) <= nearest_distance(regions, place) + slack
 }

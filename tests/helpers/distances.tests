@@ -1,9 +1,9 @@
-// Sites and reaches for the tests of what's within reach.
+// Makes reaches, from a distance in some unit or at random.
 
-import globe { Arc, Reach, Reaches, Regions }
+import globe { Reach, Reaches, Regions }
 import math { pi }
 import random { Rng }
-import ./layouts { among, at, awkward_place, divide_among }
+import ./layouts { among, awkward_place }
 
 pub const earth_radius_km = 6371.0
 pub const arcsecond = pi / 648_000.0
@@ -14,46 +14,8 @@ pub fn degrees(distance: F64) -> Reach { radians(distance.to_radians()) }
 
 pub fn km(distance: F64) -> Reach { radians(distance / earth_radius_km) }
 
-pub fn north_pole() -> Regions<Int> { divide_among([at(90.0, 0.0)]) }
-
-pub fn pair() -> Regions<Int> { divide_among([at(0.0, 0.0), at(0.0, 90.0)]) }
-
-// Its first two sites coincide, so it has the cells of `pair`.
-pub fn pair_from_three() -> Regions<Int> {
-  divide_among([at(0.0, 0.0), at(0.0, 0.0), at(0.0, 90.0)])
-}
-
-// The first two are an arcsecond apart, across the date line.
-pub fn stars() -> Regions<Int> {
-  divide_among([at(0.0, 180.0 - 0.5 / 3600.0), at(0.0, 0.5 / 3600.0 - 180.0), at(40.0, 0.0)])
-}
-
-// London, Tokyo, Svalbard, Anchorage, Santiago, Nairobi and Auckland.
-pub fn airports() -> Regions<Int> {
-  divide_among([
-    at(51.47, -0.45),
-    at(35.55, 139.78),
-    at(78.25, 15.47),
-    at(61.17, -150.0),
-    at(-33.39, -70.79),
-    at(-1.32, 36.93),
-    at(-37.01, 174.79),
-  ])
-}
-
 pub fn degrees_each(regions: Regions<Int>, distances: [F64]) -> Reaches {
   regions.reaches(distances.map(distance => distance.to_radians()))
-}
-
-pub fn star_reaches() -> Reaches { stars().reaches([arcsecond, 2.0 * arcsecond, 0.0]) }
-
-pub fn airport_reaches() -> Reaches {
-  ranges = [2500.0, 2500.0, 1600.0, 1000.0, 1000.0, 1000.0, 1000.0]
-  airports().reaches(ranges.map(range => range / earth_radius_km))
-}
-
-pub fn neighbor_of(arc: Arc) -> Size? {
-  if arc is :border(border) { border.neighbor } else { none }
 }
 
 // Returns a reach whose rims are likely to cross the cells' borders, to touch them, to pass through
