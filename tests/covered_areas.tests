@@ -3,7 +3,9 @@ import math { pi, tau }
 import random
 import vectors { Vec3 }
 import ./helpers/checks { area_tolerance }
-import ./helpers/distances { arcsecond, awkward_reach, degrees, degrees_each, km, radians }
+import ./helpers/distances {
+  arcsecond, awkward_distances, awkward_reach, change_one_reach, degrees, degrees_each, km, radians,
+}
 import ./helpers/examples {
   airport_reaches, airports, north_pole, octahedron, pair, pair_from_three, star_reaches, stars,
 }
@@ -164,4 +166,39 @@ test "a cell serves its share of random places" {
   for index, area in areas.covered + [areas.uncovered] {
     expect (F64(served[index]) / 10_000.0).is_near(area / (4.0 * pi), 0.02)
   }
+}
+
+// The tests of one reach check the geometry, so this compares each cell with those.
+test "a cell's covered area is that of its own distance" (layout: Layout, seed: u32) {
+  var rng = random.new(seed)
+  regions = layout.regions(edit rng)
+  distances = awkward_distances(regions, edit rng)
+  reaches = regions.reaches(distances)
+  areas = regions.areas_within(reaches)
+  for cell, distance in distances {
+    expect areas.covered[cell] == regions.areas_within(radians(distance)).covered[cell]
+  }
+
+  total = math.exact_sum(areas.covered + [areas.uncovered])
+  expect areas.uncovered >= 0.0 and total.is_near(4.0 * pi, area_tolerance(regions))
+}
+
+test "changing one reach changes no other cell's covered area" (layout: Layout, seed: u32) {
+  var rng = random.new(seed)
+  regions = layout.regions(edit rng)
+  (changed, before, after) = change_one_reach(regions, edit rng)
+  (areas_before, areas_after) = (regions.areas_within(before), regions.areas_within(after))
+  for cell in 0..regions.cells.size {
+    if cell != changed {
+      expect areas_after.covered[cell] == areas_before.covered[cell]
+    }
+  }
+}
+
+test "the same distance for every cell gives the areas of one reach" (layout: Layout, seed: u32) {
+  var rng = random.new(seed)
+  regions = layout.regions(edit rng)
+  reach = awkward_reach(regions, edit rng)
+  reaches = regions.reaches(regions.cells.map(_ => reach.radians))
+  expect regions.areas_within(reaches) == regions.areas_within(reach)
 }

@@ -1,6 +1,9 @@
 import math { pi }
 import random
-import ./helpers/distances { arcsecond, awkward_reach, degrees, degrees_each, km, radians }
+import ./helpers/checks { neighbor_of }
+import ./helpers/distances {
+  arcsecond, awkward_distances, awkward_reach, degrees, degrees_each, km, radians,
+}
 import ./helpers/examples {
   airport_reaches, airports, north_pole, octahedron, pair, pair_from_three, star_reaches, stars,
 }
@@ -73,4 +76,27 @@ test "a neighbor is within reach if some of the border is" (layout: Layout, seed
       }
     }
   }
+}
+
+test "cells are neighbors just if each one's outline has the other" (layout: Layout, seed: u32) {
+  var rng = random.new(seed)
+  regions = layout.regions(edit rng)
+  reaches = regions.reaches(awkward_distances(regions, edit rng))
+  across = List.filled_by(regions.cells.size, cell => {
+    regions.outline_within(cell, reaches).filter_map(arc => neighbor_of(arc))
+  })
+
+  for cell, neighbors in regions.neighbors_within(reaches) {
+    expect neighbors == regions.cells[cell].neighbors.filter(other => {
+      across[cell].has(other) and across[other].has(cell)
+    })
+  }
+}
+
+test "one distance for every cell gives the neighbors of one reach" (layout: Layout, seed: u32) {
+  var rng = random.new(seed)
+  regions = layout.regions(edit rng)
+  reach = awkward_reach(regions, edit rng)
+  reaches = regions.reaches(regions.cells.map(_ => reach.radians))
+  expect regions.neighbors_within(reaches) == regions.neighbors_within(reach)
 }

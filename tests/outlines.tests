@@ -3,7 +3,8 @@ import math { pi, tau }
 import random
 import ./helpers/checks { is_within, neighbor_of }
 import ./helpers/distances {
-  arcsecond, awkward_reach, degrees, degrees_each, earth_radius_km, km, radians,
+  arcsecond, awkward_distances, awkward_reach, change_one_reach, degrees, degrees_each,
+  earth_radius_km, km, radians,
 }
 import ./helpers/examples {
   airports, north_pole, octahedron, pair, pair_from_three, star_reaches, stars,
@@ -134,6 +135,23 @@ test "a star with a longer reach has more border, and one with none has no arcs"
   expect stars().outline_within(2, star_reaches()).is_empty()
 }
 
+test "an outline has a border that it reaches, whether or not that border's owner serves it" {
+  (short, long) = each((0, 1), (1, 0))
+  regions = divide_among([0, 1].map(cell => at(if cell == short { 10.0 } else { -10.0 }, 0.0)))
+  reaches = degrees_each(regions, [0, 1].map(cell => if cell == short { 5.0 } else { 30.0 }))
+  arcs = regions.outline_within(long, reaches).sorted_by(arc => arc.length())
+  expect arcs.map(arc => arc.length().to_degrees().to_fixed(5)) == ["56.86341", "107.78267"]
+  expect neighbor_of(arcs[0]) == short and arcs[1] is :rim(_)
+  expect regions.neighbors_within(reaches) == [[], []]
+
+  // Cell 0 owns the equator.
+  is_served = long == 0
+  expect regions.server(at(0.0, 0.0), reaches) == if is_served { 0 } else { none }
+  expect regions.server(at(-0.000001, 0.0), reaches) == long
+  legs = regions.journey_within([at(0.0, -20.0), at(0.0, 20.0)], reaches)
+  expect legs.size == 1 and legs[0].cell == 0 and legs[0].is_covered == is_served
+}
+
 fn expect_valid_outlines(regions: Regions<Int>, reach: Reach) {
   if reach.radians == 0.0 { return }
 
@@ -200,4 +218,35 @@ test "the worst-served place's distance is the least reach that leaves no rim" (
 
   expect regions.outline_within(worst.owner, radians(worst.distance - 1e-13))
     != border_arcs(regions, worst.owner)
+}
+
+// The tests of one reach check the geometry, so this compares each cell with those.
+test "a cell's outline is that of its own distance" (layout: Layout, seed: u32) {
+  var rng = random.new(seed)
+  regions = layout.regions(edit rng)
+  distances = awkward_distances(regions, edit rng)
+  reaches = regions.reaches(distances)
+  for cell, distance in distances {
+    expect regions.outline_within(cell, reaches) == regions.outline_within(cell, radians(distance))
+  }
+}
+
+test "changing one reach changes no other cell's outline" (layout: Layout, seed: u32) {
+  var rng = random.new(seed)
+  regions = layout.regions(edit rng)
+  (changed, before, after) = change_one_reach(regions, edit rng)
+  for cell in 0..regions.cells.size {
+    if cell == changed { continue }
+    expect regions.outline_within(cell, after) == regions.outline_within(cell, before)
+  }
+}
+
+test "one distance for every cell gives the outlines of one reach" (layout: Layout, seed: u32) {
+  var rng = random.new(seed)
+  regions = layout.regions(edit rng)
+  reach = awkward_reach(regions, edit rng)
+  reaches = regions.reaches(regions.cells.map(_ => reach.radians))
+  for cell in 0..regions.cells.size {
+    expect regions.outline_within(cell, reaches) == regions.outline_within(cell, reach)
+  }
 }

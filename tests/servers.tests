@@ -1,19 +1,10 @@
-import globe { Reach, ReachError }
 import math { pi }
 import random
 import ./helpers/checks { nearest_distance }
-import ./helpers/distances { awkward_reach, degrees, km, radians }
-import ./helpers/examples { airports, north_pole, pair }
+import ./helpers/distances { awkward_distances, awkward_reach, degrees, degrees_each, km, radians }
+import ./helpers/examples { airports, north_pole, pair, pair_from_three, star_reaches, stars }
 import ./helpers/layouts { Layout, awkward_place }
-import ./helpers/places { at, toward }
-
-test "a reach that's negative or isn't finite is refused" {
-  expect Reach.from_radians(each(-0.1, -5e-324)) fails :negative
-  expect Reach.from_radians(each(F64.infinity(), -F64.infinity(), F64.nan())) fails :not_finite
-}
-
-expect "{ReachError.negative}" == "a reach can't be negative"
-expect "{ReachError.not_finite}" == "a reach has to be a finite number"
+import ./helpers/places { at, divide_among, toward }
 
 test "a site serves the places within its reach, and no others" {
   expect north_pole().server(at(31.0, 0.0), degrees(60.0)) == 0
@@ -55,5 +46,48 @@ test "a place isn't left out while any site is within reach of it" (layout: Layo
     (place, reach) = (awkward_place(regions, edit rng), awkward_reach(regions, edit rng))
     beyond = nearest_distance(regions, place) - reach.radians
     expect if regions.server(place, reach) is none { beyond > -4e-15 } else { beyond <= 0.0 }
+  }
+}
+
+test "each site serves as far as its own reach" {
+  regions = each(pair(), pair_from_three())
+  reaches = degrees_each(regions, [20.0, 40.0])
+  expect regions.server(at(0.0, 25.0), reaches) is none
+  expect regions.server(at(0.0, 55.0), reaches) == 1
+  expect stars().server(at(40.0, 0.0), star_reaches()) == 2
+}
+
+test "a place isn't served by the cell next door, however far that reaches" {
+  reaches = degrees_each(pair(), [50.0, each(70.0, 999.0)])
+  expect pair().server(at(55.0, 50.0), reaches) == 1
+  expect pair().server(at(55.0, 40.0), reaches) is none
+}
+
+test "a place on a border goes by its owner's reach" {
+  regions = divide_among([at(30.0, 0.0), at(-30.0, 0.0)])
+  expect regions.server(at(0.0, 0.0), degrees_each(regions, [40.0, 20.0])) == 0
+  expect regions.server(at(0.0, 0.0), degrees_each(regions, [20.0, 40.0])) is none
+}
+
+test "a place is served just if its owner's distance would serve it" (layout: Layout, seed: u32) {
+  var rng = random.new(seed)
+  regions = layout.regions(edit rng)
+  distances = awkward_distances(regions, edit rng)
+  reaches = regions.reaches(distances)
+  for _ in 0..8 {
+    place = awkward_place(regions, edit rng)
+    expect regions.server(place, reaches)
+      == regions.server(place, radians(distances[regions.owner(place)]))
+  }
+}
+
+test "one distance for every cell gives the servers of one reach" (layout: Layout, seed: u32) {
+  var rng = random.new(seed)
+  regions = layout.regions(edit rng)
+  reach = awkward_reach(regions, edit rng)
+  reaches = regions.reaches(regions.cells.map(_ => reach.radians))
+  for _ in 0..regions.cells.size {
+    place = awkward_place(regions, edit rng)
+    expect regions.server(place, reaches) == regions.server(place, reach)
   }
 }

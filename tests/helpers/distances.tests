@@ -58,3 +58,12 @@ fn awkward_reach_of(regions: Regions<Int>, number: Size, edit rng: Rng) -> Reach
   nudge = if rng.chance(0.5) { 0.0 } else { rng.normal() * 10.0.powi(-rng.between(8, 16)) }
   radians((distance + nudge).abs())
 }
+
+// Returns a cell, and two reaches for each cell that differ at most in that one's.
+pub fn change_one_reach(regions: Regions<Int>, edit rng: Rng) -> (Size, Reaches, Reaches) {
+  var distances = awkward_distances(regions, edit rng)
+  before = regions.reaches(distances)
+  changed = rng.below(distances.size)
+  distances[changed] = awkward_reach(regions, edit rng).radians
+  (changed, before, regions.reaches(distances))
+}
