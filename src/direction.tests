@@ -25,6 +25,13 @@ test "bad coordinates are refused" {
   expect Direction.from_vector(0.0, -0.0, 0.0) fails :zero_vector
 }
 
+test "a refusal says what's wrong" {
+  expect at(91.0, 0.0) fails why and "{why}" == "a latitude has to be from -90 to 90 degrees"
+  expect at(91.0, F64.infinity()) fails why and "{why}" == "a coordinate isn't a finite number"
+  expect Direction.from_vector(0.0, 0.0, 0.0) fails why
+    and "{why}" == "the zero vector has no direction"
+}
+
 test "a vector's length doesn't matter" {
   length = each(5e-324, 1e-200, 3.0, F64.max_value())
   expect Direction.from_vector(length, -length, length) == Direction.from_vector(1.0, -1.0, 1.0)

@@ -3,8 +3,9 @@ import math { pi, tau }
 import random
 import vectors { vec3 }
 import ./helpers/checks { is_within }
-import ./helpers/examples { octahedron }
+import ./helpers/examples { octahedron, pair }
 import ./helpers/layouts { Layout }
+import ./helpers/panics { is_stopped }
 import ./helpers/places { at, divide_among, on_circle, ring, toward }
 
 fn expect_valid_borders(regions: Regions<Int>) {
@@ -107,6 +108,12 @@ test "equal fractions of a border are equally long" (layout: Layout, seed: u32) 
     expect distance.is_near(share * border.length, 4e-15)
     expect border.start.distance_to(border.point_at(from)).is_near(from * border.length, 4e-15)
   }
+}
+
+test "a cell or a fraction that's out of range stops the program" {
+  (regions, border) = (pair(), pair().borders(0)[0])
+  expect is_stopped(() => { _ = regions.borders(2) })
+  expect is_stopped(() => { _ = border.point_at(1.5) })
 }
 
 test "corners that only rounding parts are one corner" {

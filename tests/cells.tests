@@ -6,6 +6,7 @@ import ./helpers/layouts { Layout }
 import ./helpers/places { at, divide_among }
 
 expect globe.divide(List<Site<Text>>()) fails NoSites {}
+expect "{NoSites {}}" == "there are no sites to divide the sphere among"
 
 test "coincident sites share a cell, and keep their labels" {
   regions = globe.divide([

@@ -2,7 +2,7 @@ import globe { Direction, OppositeWaypoints, Regions }
 import math { pi }
 import random
 import ./helpers/checks { is_within }
-import ./helpers/examples { octahedron }
+import ./helpers/examples { octahedron, pair }
 import ./helpers/layouts { Layout, among, awkward_place }
 import ./helpers/places { at, divide_among, ring, toward }
 
@@ -18,6 +18,12 @@ test "a journey round the equator comes back to its first cell" {
     expect legs[index].exit_distance.is_near(degrees.to_radians(), 1e-14)
     expect legs[index].exit.distance_to(at(0.0, degrees)) < 1e-15
   }
+}
+
+test "a journey there and back, with a stop, has a leg for each time that it's in a cell" {
+  legs = pair().journey([0.0, 10.0, 10.0, 90.0, 10.0].map(longitude => at(0.0, longitude)))
+  expect legs.map(leg => "{leg.cell} to {leg.exit_distance.to_degrees().round_to(9)}")
+    == ["0 to 45", "1 to 135", "0 to 170"]
 }
 
 test "a journey goes over the pole if that's shortest" {

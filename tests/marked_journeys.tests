@@ -6,7 +6,7 @@ import ./helpers/distances {
 }
 import ./helpers/examples { airport_reaches, airports, north_pole, pair, pair_from_three, stars }
 import ./helpers/layouts { Layout, awkward_place }
-import ./helpers/places { at, divide_among, near, toward }
+import ./helpers/places { at, divide_among, near, ring, toward }
 
 // Gives each leg's cell, a + if it's covered or else a -, and how far the journey has then gone.
 fn describe(legs: [MarkedLeg], units_per_radian: F64 = 180.0 / pi) -> Text {
@@ -60,6 +60,12 @@ test "opposite waypoints are refused at any reach" {
   }
 }
 
+test "the first of two opposite pairs is named, with a reach or without" {
+  waypoints = [at(0.0, 0.0), at(10.0, 10.0), at(20.0, 20.0), at(-20.0, -160.0), at(20.0, 20.0)]
+  expect pair().journey(waypoints) fails OppositeWaypoints { index: 2 }
+  expect pair().journey_within(waypoints, degrees(30.0)) fails OppositeWaypoints { index: 2 }
+}
+
 test "a journey with a reach may go nowhere" {
   here = at(3.0, 80.0)
   expect pair().journey_within([], degrees(30.0)).is_empty()
@@ -104,6 +110,21 @@ test "a journey goes by the reach of the cell that it's in" {
   regions = each(pair(), pair_from_three())
   legs = regions.journey_within([at(0.0, 0.0), at(0.0, 90.0)], degrees_each(regions, [20.0, 40.0]))
   expect describe(legs) == "0+ 20, 0- 45, 1- 50, 1+ 90"
+}
+
+test "a journey there and back, with a stop, is split at each rim both ways" {
+  waypoints = [0.0, 10.0, 10.0, 90.0, 10.0].map(longitude => at(0.0, longitude))
+  expect describe(pair().journey_within(waypoints, degrees_each(pair(), [20.0, 40.0])))
+    == "0+ 20, 0- 45, 1- 50, 1+ 130, 1- 135, 0- 160, 0+ 170"
+}
+
+test "a waypoint where four cells meet has its owner's mark, for no distance" {
+  regions = divide_among(ring(0.0, 4))
+  reaches = degrees_each(regions, [100.0, 85.0, 10.0, 88.0])
+  (start, end) = (at(80.0, 90.0), at(80.0, 270.0))
+  legs = regions.journey_within([start, at(90.0, 0.0), end], reaches)
+  expect describe(legs) == "1+ 5, 1- 10, 0+ 10, 3- 12, 3+ 20" and legs[2].length() == 0.0
+  expect describe(regions.journey_within([start, end], reaches)) == "1+ 5, 1- 10, 3- 12, 3+ 20"
 }
 
 test "a journey's mark can change just where it crosses a border" {

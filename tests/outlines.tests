@@ -10,6 +10,7 @@ import ./helpers/examples {
   airports, north_pole, octahedron, pair, pair_from_three, star_reaches, stars,
 }
 import ./helpers/layouts { Layout }
+import ./helpers/panics { is_stopped }
 import ./helpers/places { at, divide_among }
 
 // Names each arc, with its length in degrees.
@@ -101,6 +102,14 @@ test "two opposite sites have a rim until it reaches their border" {
 test "the least of reaches still has a rim" {
   [rim] = pair().outline_within(0, radians(each(5e-324, 1e-200, 1e-17))) else panic("there's one")
   expect rim.length() > 0.0 and rim.point_at(0.3).distance_to(at(0.0, 0.0)) < 1e-15
+}
+
+test "a cell or a fraction that's out of range stops the program" {
+  (regions, reach) = (pair(), degrees(30.0))
+  [:rim(rim)] = regions.outline_within(0, reach) else panic("it has just a rim")
+  expect is_stopped(() => { _ = regions.outline_within(2, reach) })
+  expect is_stopped(() => { _ = rim.point_at(-1.5) })
+  expect is_stopped(() => { _ = Arc.rim(rim).point_at(-1.5) })
 }
 
 test "each cell's rim is at its own distance" {

@@ -55,6 +55,17 @@ test "a corner belongs to the first of all the sites that meet there" (seed: u32
   expect divide_among(sites).owner(at(-90.0, 0.0)) == 0
 }
 
+test "sites on two meridians own the right places at and beside the poles of both" {
+  regions = divide_among([20.0, 60.0].flat_map(longitude => {
+    [-60.0, -20.0, 20.0, 60.0].map(latitude => at(latitude, longitude))
+  }))
+
+  expect regions.owner(at(0.0, 150.0)) == 4 and regions.owner(at(1.0, 150.0)) == 7
+  expect regions.owner(at(0.0, -70.0)) == 0 and regions.owner(at(1.0, -70.0)) == 3
+  expect regions.owner(at(0.0, 110.0)) == 5 and regions.owner(at(0.0, -30.0)) == 1
+  expect regions.owner(at(90.0, 0.0)) == 3 and regions.owner(at(-90.0, 0.0)) == 0
+}
+
 test "a place's owner is its nearest site" (layout: Layout, seed: u32) {
   var rng = random.new(seed)
   regions = layout.regions(edit rng)

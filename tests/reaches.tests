@@ -1,10 +1,9 @@
 // Making a reach, or one for each cell, and which of them the calls accept.
 
 import globe { CellReach, Reach, ReachError, ReachesError, Regions }
-import sim
-import tasks
 import ./helpers/distances { degrees, degrees_each }
 import ./helpers/examples { pair, pair_from_three }
+import ./helpers/panics { is_stopped }
 import ./helpers/places { at, divide_among }
 
 test "a reach that's negative or isn't finite is refused" {
@@ -14,6 +13,14 @@ test "a reach that's negative or isn't finite is refused" {
 
 expect "{ReachError.negative}" == "a reach can't be negative"
 expect "{ReachError.not_finite}" == "a reach has to be a finite number"
+
+test "a reach by itself covers places across the date line and over the pole" {
+  reach = degrees(30.0)
+  expect reach.covers(at(0.0, 170.0), at(0.0, -161.0))
+  expect not reach.covers(at(0.0, 170.0), at(0.0, -159.0))
+  expect reach.covers(at(80.0, 0.0), at(71.0, 180.0))
+  expect not reach.covers(at(80.0, 0.0), at(69.0, 180.0))
+}
 
 test "distances are refused unless there's one for each cell" {
   distances = List.filled(each(0, 1, 3), each(0.1, -0.1))
@@ -35,9 +42,9 @@ expect "{ReachesError.not_finite(0)}" == "cell 0: a reach has to be a finite num
 type Call = server | areas | outline | neighbors | journey
 
 // Whether the call panics, though it only asks about cell 0 where it can.
-fn Call.is_stopped(self, regions: Regions<Int>, reach: any CellReach) -> Bool {
+fn Call.turns_away(self, regions: Regions<Int>, reach: any CellReach) -> Bool {
   place = regions.cells[0].position
-  tasks.isolated(() => match self {
+  is_stopped(() => match self {
     :server => { _ = regions.server(place, reach) }
     :areas => { _ = regions.areas_within(reach) }
     :outline => { _ = regions.outline_within(0, reach) }
@@ -45,11 +52,7 @@ fn Call.is_stopped(self, regions: Regions<Int>, reach: any CellReach) -> Bool {
     :journey => {
       _ = regions.journey_within([place], reach) catch _ { panic("it has no opposites") }
     }
-  }) catch stop {
-    return stop.reason == :panic
-  }
-
-  false
+  })
 }
 
 test "every call turns away reaches that were made for more cells or for fewer" {
@@ -57,10 +60,19 @@ test "every call turns away reaches that were made for more cells or for fewer" 
   (made_for, cells, call) = (each(1..=3), each(1..=3), each(Call.all))
   reaches = divide_among(sites[..made_for]).reaches(List.filled(made_for, 0.5))
   regions = divide_among(sites[..cells])
-  sim.allow_panics(3)
-  expect call.is_stopped(regions, reaches) == (made_for != cells)
-  expect call.is_stopped(regions, Frozen.of(reaches)) == (made_for != cells)
-  expect call.is_stopped(regions, Box.of(reaches)) == (made_for != cells)
+  expect call.turns_away(regions, reaches) == (made_for != cells)
+  expect call.turns_away(regions, Frozen.of(reaches)) == (made_for != cells)
+  expect call.turns_away(regions, Box.of(reaches)) == (made_for != cells)
+}
+
+test "reaches go by cell number, whichever regions made them" {
+  reaches = degrees_each(pair(), [20.0, 40.0])
+  expect pair().server(at(0.0, 25.0), reaches) is none
+  expect pair().server(at(0.0, 55.0), reaches) == 1
+
+  swapped = divide_among([at(0.0, 90.0), at(0.0, 0.0)])
+  expect swapped.server(at(0.0, 25.0), reaches) == 1
+  expect swapped.server(at(0.0, 55.0), reaches) is none
 }
 
 test "a reach may be kept in a Frozen or a Box" {
