@@ -5,7 +5,6 @@
 pub module
 
 import math { pi }
-import ./src/arc
 import ./src/area
 import ./src/coincidence
 import ./src/cover
@@ -15,17 +14,18 @@ import ./src/hull { Hull }
 import ./src/journey
 import ./src/marked_journey
 import ./src/neighbors
-import ./src/outline { Outlines }
+import ./src/outline
 import ./src/point { Point }
 import ./src/reach
 import ./src/stretch { Cutter }
+import ./src/tiling { Tiling }
 
 // A place on the sphere. Make one with Direction.from_degrees or Direction.from_vector.
 pub type Direction = direction.Direction
 pub type DirectionError = direction.DirectionError
 
 // A great-circle arc between two cells.
-pub type Border = outline.Border
+pub type Border = tiling.Border
 
 // The part of a journey that's in one cell.
 pub type Leg = journey.Leg
@@ -44,8 +44,8 @@ pub type ReachesError = reach.ReachesError
 pub trait CellReach = reach.CellReach
 
 // An arc of a covered part's outline, which is a `:border(Border)` or a `:rim(Rim)`.
-pub type Arc = arc.Arc
-pub type Rim = arc.Rim
+pub type Arc = outline.Arc
+pub type Rim = outline.Rim
 
 // The part of a journey that's in one cell, and is either all covered or all uncovered.
 pub type MarkedLeg = marked_journey.MarkedLeg
@@ -78,7 +78,7 @@ pub type Regions<Label: Owned + Copy> {
   // The number of each site's cell. It differs from the site's own index once two sites coincide.
   pub readonly cell_of_site: List<Size>,
   hull: Hull,
-  outlines: Outlines,
+  tiling: Tiling,
 }
   // Neighbors are mutual, and no cell is its own.
   claim every number, cell in @cells {
@@ -92,7 +92,7 @@ pub type Regions<Label: Owned + Copy> {
   }
   // Two cells are neighbors just when the first has a border with the second.
   claim every number, cell in @cells {
-    if @outlines.cells_across(@hull, number) returns across {
+    if @tiling.cells_across(@hull, number) returns across {
       every later in number + 1..@cells.size { cell.neighbors.has(later) == across.has(later) }
     }
   }
@@ -171,9 +171,9 @@ pub fn divide<Label: Owned + Copy>(sites: [Site<Label>]) -> Regions<Label> fails
 
   groups = coincidence.group(sites.map(site => site.position))
   hull = Hull(groups.leaders.map(leader => Point(sites[leader].position)))
-  outlines = Outlines(hull)
+  tiling = Tiling(hull)
   adjacent = neighbors.from_borders(List.filled_by(groups.leaders.size, number => {
-    outlines.cells_across(hull, number)
+    tiling.cells_across(hull, number)
   }))
 
   if adjacent.any(list => list.size < min(2, adjacent.size - 1)) {
@@ -182,7 +182,7 @@ pub fn divide<Label: Owned + Copy>(sites: [Site<Label>]) -> Regions<Label> fails
 
   members = groups.members()
   cells = List.filled_by(groups.leaders.size, number => {
-    corners = outlines.corners_of(hull, number)
+    corners = tiling.corners_of(hull, number)
     Cell<Label> {
       position: sites[groups.leaders[number]].position,
       labels: members[number].map(index => sites[index].label),
@@ -192,7 +192,7 @@ pub fn divide<Label: Owned + Copy>(sites: [Site<Label>]) -> Regions<Label> fails
     }
   })
 
-  Regions { cells, cell_of_site: groups.of_site, hull, outlines }
+  Regions { cells, cell_of_site: groups.of_site, hull, tiling }
 }
 
 // Returns a cell's borders, counterclockwise. Each starts at the corner with the same index, and
@@ -204,7 +204,7 @@ pub fn Regions.borders(self, cell: Size) -> List<Border> {
     @cells[cell].neighbors.has(later) == result.any(border => border.neighbor == later)
   }
 
-  @outlines.borders(@hull, cell)
+  @tiling.borders(@hull, cell)
 }
 
 // Returns the number of the cell that a place is in. A place on a border or a corner belongs to the
@@ -332,7 +332,7 @@ pub fn Regions.areas_within(self, reach: any CellReach) -> Areas {
 }
 
 fn Regions.covered_area(self, cell: Size, cutter: Cutter) -> F64 {
-  area.covered(cover.of_cell(@hull, @outlines, cell, cutter), cutter.cap, @cells[cell].area)
+  area.covered(cover.of_cell(@hull, @tiling, cell, cutter), cutter.cap, @cells[cell].area)
 }
 
 // Returns the edge of a cell's covered part, as a closed chain of arcs with that part on its left.
@@ -341,9 +341,9 @@ fn Regions.covered_area(self, cell: Size, cutter: Cutter) -> F64 {
 pub fn Regions.outline_within(self, cell: Size, reach: any CellReach) -> List<Arc> {
   require cell < @cells.size, reach.fits(@cells.size)
 
-  claim arc.is_closed(result)
+  claim outline.is_closed(result)
 
-  arc.around(@hull, @outlines, cell, reach.of_cell(cell).radians)
+  outline.of_cell(@hull, @tiling, cell, reach.of_cell(cell).radians)
 }
 
 // Returns each cell's neighbors within reach, in ascending order. They're the cells that it shares
@@ -363,7 +363,7 @@ pub fn Regions.neighbors_within(self, reach: any CellReach) -> List<List<Size>> 
   var cutter = Cutter(reach.of_cell(0).radians)
   neighbors.from_borders(List.filled_by(@cells.size, cell => {
     cutter.set_reach(reach.of_cell(cell).radians)
-    borders = stretch.of_cell(@hull, @outlines, cell)
+    borders = stretch.of_cell(@hull, @tiling, cell)
     var across = cutter.covered(borders).filter_map(each => {
       // A border is as far from one cell's position as from the other's, so it can be cut at the
       // neighbor's reach from this side.
@@ -423,7 +423,7 @@ pub fn Regions.worst_served(self) -> WorstServed {
   claim result.owner == @owner(result.place)
   claim identical(result.distance, @cells[result.owner].position.distance_to(result.place))
 
-  place = farthest.place(@hull, @outlines)
+  place = farthest.place(@hull, @tiling)
   owner = @owner(place)
   WorstServed { place, owner, distance: @cells[owner].position.distance_to(place) }
 }

@@ -3,7 +3,7 @@
 import math { tau }
 import vectors { Vec3 }
 import ./cap { Cap }
-import ./cover { Cover, Side }
+import ./cover { Cover, Sector }
 import ./direction { Direction }
 import ./hull { Hull }
 
@@ -41,7 +41,7 @@ pub fn covered(cover: Cover, cap: Cap, whole: F64) -> F64 {
   found = match cover {
     :cell => return whole
     :cap => tau * cap.drop
-    :sides(sides) => math.exact_sum(sides.map(side => of_side(side, cap)))
+    :sectors(sectors) => math.exact_sum(sectors.map(sector => of_sector(sector, cap)))
   }
 
   // If next to nothing is covered, or next to everything, rounding can put it just past that.
@@ -50,7 +50,12 @@ pub fn covered(cover: Cover, cap: Cap, whole: F64) -> F64 {
 
 // A corner's gap counts too. It's only rounding, but near the point that's opposite the cell's
 // position, a tiny error in a corner is a large angle.
-fn of_side(side: Side, cap: Cap) -> F64 {
-  drop = if side.is_rim_next { cap.drop } else { side.stretch.offset().drop_at(side.stretch.end) }
-  side.stretch.area() + side.gap * drop
+fn of_sector(sector: Sector, cap: Cap) -> F64 {
+  drop = if sector.is_rim_next {
+    cap.drop
+  } else {
+    sector.stretch.offset().drop_at(sector.stretch.end)
+  }
+
+  sector.stretch.area() + sector.gap * drop
 }

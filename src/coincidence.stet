@@ -144,7 +144,7 @@ type Grid { cubes: Map<Cube, List<Size>> = Map(), homes: ProofOnly<List<Cube>> =
 const cube_width = 16.0 * tolerance
 
 // How far a search looks along each axis. The extra hundredth allows for rounding.
-const reach = 1.01 * tolerance
+const search_margin = 1.01 * tolerance
 
 fn cube_at(vector: Vec3<F64>) -> Cube {
   proved require -2.0 <= vector.x <= 2.0, -2.0 <= vector.y <= 2.0, -2.0 <= vector.z <= 2.0
@@ -170,7 +170,7 @@ fn home_of(position: Direction) -> Cube {
 fn cubes_around(position: Direction) -> (Cube, Cube) {
   claim never panics
 
-  (cube_at(position.vector() - reach), cube_at(position.vector() + reach))
+  (cube_at(position.vector() - search_margin), cube_at(position.vector() + search_margin))
 }
 
 spec fn is_searched(cube: Cube, position: Direction) -> Bool {

@@ -5,7 +5,7 @@ import vectors { Vec3 }
 import ./cap { Cap }
 import ./direction { Direction }
 import ./offset { Offset }
-import ./outline { negligible_length }
+import ./rounding { negligible_length }
 
 // The great circle from one waypoint through the next. These are unit vectors, and `ahead` is a
 // quarter turn on from `start`. Distances along it count from `start`.

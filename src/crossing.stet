@@ -18,31 +18,32 @@ pub data Passage { cell: Size, exit: Direction }
 pub fn passages(hull: Hull, start: Direction, end: Direction) -> List<Passage> {
   claim every passage in result { passage.cell < hull.points.size }
 
-  arc = Arc { start: start.exact().vector, end: end.exact().vector, goal: Target(end) }
+  line = Line { start: start.exact().vector, end: end.exact().vector, goal: Target(end) }
   var found = List<Passage>(), cell = hull.nearest(start)
 
   // Each step is to a site that's nearer to the end, so no cell comes twice.
   loop {
-    rivals = arc.rivals(hull, cell)
+    rivals = line.rivals(hull, cell)
     owner = owner_along(cell, rivals)
     next = first_to_overtake(rivals) else {
       found.push(Passage { cell: owner, exit: end })
       return found
     }
 
-    found.push(Passage { cell: owner, exit: arc.border_with(next) })
+    found.push(Passage { cell: owner, exit: line.border_with(next) })
     cell = next.cell
   }
 }
 
-// `goal` is the end again, for the questions that floats can usually answer.
-type Arc { start: Vector, end: Vector, goal: Target }
+// The straight line from the arc's start to its end. `goal` is the end again, for the questions
+// that floats can usually answer.
+type Line { start: Vector, end: Vector, goal: Target }
 
 // A neighboring cell, with how far its site trails at the arc's start and leads at its end.
 type Rival { cell: Size, deficit: Integer, lead: Integer }
 
 // Returns the neighbors that are at least as near to the end. No other can overtake or stay tied.
-fn Arc.rivals(self, hull: Hull, cell: Size) -> List<Rival> {
+fn Line.rivals(self, hull: Hull, cell: Size) -> List<Rival> {
   contenders = hull.spokes[cell].filter(spoke => {
     @goal.side_of_border(hull.points[cell], hull.points[spoke.neighbor]) != :inside
   })
@@ -78,6 +79,6 @@ fn Rival.overtakes_before(self, other: Rival) -> Bool {
   @deficit.mul(other.lead).compare(other.deficit.mul(@lead)) < 0
 }
 
-fn Arc.border_with(self, rival: Rival) -> Direction {
+fn Line.border_with(self, rival: Rival) -> Direction {
   direction.toward(@start.scale(rival.lead).plus(@end.scale(rival.deficit)).rounded())
 }

@@ -4,31 +4,31 @@ import ./cone { all_point_away, points_away }
 import ./direction { Direction }
 import ./exact { Vector }
 
-// The neighbors are halved again and again, into runs. Each run's bounds are a few vectors that
-// enclose the chords from the site to its neighbors.
+// The neighbors are halved again and again, into batches. Each batch's bounds are a few vectors
+// that enclose the chords from the site to its neighbors.
 pub type Fan {
   pub readonly site: Direction,
   pub readonly neighbors: List<Direction>,
-  bounds: Map<Run, List<Vector>>,
+  bounds: Map<Batch, List<Vector>>,
 }
-  claim every run, bounds in @bounds { rules_out(bounds, @site, @neighbors, run) }
+  claim every batch, bounds in @bounds { rules_out(bounds, @site, @neighbors, batch) }
 
-data Run { start: Size, end: Size }
+data Batch { start: Size, end: Size }
 
-// A run of up to this many isn't halved.
-const short_run = 64
+// A batch of up to this many isn't halved.
+const small_batch = 64
 
-fn Run.halves(self) -> (Run, Run)? {
-  if @end - @start <= short_run { return none }
+fn Batch.halves(self) -> (Batch, Batch)? {
+  if @end - @start <= small_batch { return none }
   middle = (@start + @end) / 2
-  (Run { start: @start, end: middle }, Run { start: middle, end: @end })
+  (Batch { start: @start, end: middle }, Batch { start: middle, end: @end })
 }
 
-// Any place that the bounds point away from is nearer to the site than to all of the run.
-spec fn rules_out(bounds: [Vector], site: Direction, neighbors: [Direction], run: Run) -> Bool {
-  run.end <= neighbors.size and every place: Direction {
+// Any place that the bounds point away from is nearer to the site than to all of the batch.
+spec fn rules_out(bounds: [Vector], site: Direction, neighbors: [Direction], batch: Batch) -> Bool {
+  batch.end <= neighbors.size and every place: Direction {
     if all_point_away(bounds, place) {
-      every index in run.start..run.end { place.is_nearer_to(site, neighbors[index]) }
+      every index in batch.start..batch.end { place.is_nearer_to(site, neighbors[index]) }
     }
   }
 }
@@ -38,40 +38,40 @@ pub fn Fan.new(site: Direction, take neighbors: List<Direction>) -> Fan {
   claim result.site == site and result.neighbors == neighbors
 
   var fan = Fan { site, neighbors, bounds: Map() }
-  _ = fan.add_bounds(Run { start: 0, end: fan.neighbors.size })
+  _ = fan.add_bounds(Batch { start: 0, end: fan.neighbors.size })
   fan
 }
 
-fn Fan.add_bounds(edit self, run: Run) -> List<Vector> {
-  require run.start + 2 <= run.end <= @neighbors.size
+fn Fan.add_bounds(edit self, batch: Batch) -> List<Vector> {
+  require batch.start + 2 <= batch.end <= @neighbors.size
 
-  claim rules_out(result, @site, @neighbors, run)
+  claim rules_out(result, @site, @neighbors, batch)
 
-  inner = if run.halves() is some((first, second)) {
-    // allow(may-not-terminate): each half is shorter than its run.
+  inner = if batch.halves() is some((first, second)) {
+    // allow(may-not-terminate): each half is smaller than its batch.
     @add_bounds(first) + @add_bounds(second)
   } else {
-    @chords(run)
+    @chords(batch)
   }
 
-  // The hull is convex, so the run bulges no farther than where its outer faces would meet.
-  opening = @chords(Run { ..run, end: run.start + 2 })
-  closing = @chords(Run { ..run, start: run.end - 2 })
+  // The hull is convex, so the batch bulges no farther than where its outer faces would meet.
+  opening = @chords(Batch { ..batch, end: batch.start + 2 })
+  closing = @chords(Batch { ..batch, start: batch.end - 2 })
   ridge = closing[0].cross(closing[1]).cross(opening[0].cross(opening[1]))
   edges = [opening[0], ridge, closing[1]]
   bounds = if cone.encloses(edges, inner) { edges.list() } else { inner }
-  @bounds[run] = bounds
+  @bounds[batch] = bounds
   bounds
 }
 
-fn Fan.chords(self, run: Run) -> List<Vector> {
-  require run.start <= run.end <= @neighbors.size
+fn Fan.chords(self, batch: Batch) -> List<Vector> {
+  require batch.start <= batch.end <= @neighbors.size
 
-  claim rules_out(result, @site, @neighbors, run)
+  claim rules_out(result, @site, @neighbors, batch)
 
   site = @site.exact()
   var chords = List<Vector>()
-  for index in run.start..run.end {
+  for index in batch.start..batch.end {
     chord = site.chord_to(@neighbors[index].exact())
     prove every place: Direction {
       points_away(chord, place) == place.is_nearer_to(@site, @neighbors[index])
@@ -97,20 +97,20 @@ pub fn Fan.contenders(self, place: Direction) -> List<Size> {
     result.has(index) or place.is_nearer_to(@site, neighbor)
   }
 
-  @contenders_in(Run { start: 0, end: @neighbors.size }, place)
+  @contenders_in(Batch { start: 0, end: @neighbors.size }, place)
 }
 
-fn Fan.contenders_in(self, run: Run, place: Direction) -> List<Size> {
-  require run.end <= @neighbors.size
+fn Fan.contenders_in(self, batch: Batch, place: Direction) -> List<Size> {
+  require batch.end <= @neighbors.size
 
-  claim every index in run.start..run.end {
+  claim every index in batch.start..batch.end {
     result.has(index) or place.is_nearer_to(@site, @neighbors[index])
   }
 
-  if cone.is_behind_all(place, @bounds[run]) { return [] }
-  (first, second) =
-    run.halves() else return List<Size>.filled_by(run.end - run.start, offset => run.start + offset)
+  if cone.is_behind_all(place, @bounds[batch]) { return [] }
+  (first, second) = batch.halves()
+    else return List<Size>.filled_by(batch.end - batch.start, offset => batch.start + offset)
 
-  // allow(may-not-terminate): each half is shorter than its run.
+  // allow(may-not-terminate): each half is smaller than its batch.
   @contenders_in(first, place) + @contenders_in(second, place)
 }

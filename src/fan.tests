@@ -6,7 +6,7 @@ test "a place has only the contenders that lie its way, and none if it's well in
   expect fan.contenders(at(80.0, 100.0)) == []
 
   found = fan.contenders(at(59.99, 100.0))
-  expect found.has(200) and found.size <= short_run
+  expect found.has(200) and found.size <= small_batch
 }
 
 test "no neighbor that ties is ruled out" {

@@ -5,7 +5,7 @@ import ./coincidence
 import ./crossing
 import ./direction { Direction }
 import ./hull { Hull }
-import ./outline { negligible_length }
+import ./rounding { negligible_length }
 
 // The part of a journey from entering a cell to leaving it.
 pub data Leg {

@@ -1,138 +1,124 @@
-// The corners and borders of cells. Each face of the hull gives a corner, and each edge a border.
+// The outline of a cell's covered part.
 
 import math { tau }
+import ./cover { Sector }
 import ./direction { Direction }
-import ./hull { Hull, Spoke }
-import ./point
+import ./hull { Hull }
+import ./rounding { negligible_length }
+import ./stretch { Cutter, Stretch }
+import ./tiling { Border, Tiling }
 
-// Lengths up to this many radians are put down to rounding. It's a few times a corner's error, and
-// a hundredth of the least distance between cells' positions, so no cell can vanish.
-pub const negligible_length = 1e-14
+// A stretch of the circle at the reach's distance from a cell's position. It runs counterclockwise
+// around `center`, as seen from outside the sphere. A whole circle ends where it starts.
+pub data Rim { center: Direction, radius: F64, start: Direction, end: Direction, length: F64 }
 
-// A great-circle arc between two cells. It runs counterclockwise around `axis`, as seen from
-// outside the sphere, and has its own cell on the left.
-pub data Border {
-  // The number of the cell on the other side.
-  neighbor: Size,
-  start: Direction,
-  end: Direction,
-  // The ends alone don't fix an arc that's half a circle or a whole one, but this does.
-  axis: Direction,
-  // It's at most pi, unless there are just two cells. Their border is a whole circle.
-  length: F64,
-}
-
-// Returns the place that's a fraction of the way along the border.
-pub fn Border.point_at(self, fraction: F64) -> Direction {
+// Returns the place that's a fraction of the way along the rim.
+pub fn Rim.point_at(self, fraction: F64) -> Direction {
   require 0.0 <= fraction <= 1.0
 
   if fraction == 0.0 { return @start }
   if fraction == 1.0 { return @end }
-  turn = fraction * @length
-  start = @start.vector()
-  direction.toward(start * turn.cos() + @axis.vector().cross(start) * turn.sin())
+  turn = fraction * @length / @radius.sin()
+  (center, start) = (@center.vector(), @start.vector())
+  hub = center * center.dot(start)
+  direction.toward(hub + (start - hub) * turn.cos() + center.cross(start) * turn.sin())
 }
 
-// The corner for each face of a hull. Faces that share a corner have equal values.
-pub type Outlines { corners: List<Direction> }
+// A covered stretch of a border, or a stretch of rim. It has the covered part on its left.
+pub type Arc = border(Border) | rim(Rim)
 
-pub fn Outlines.new(hull: Hull) -> Outlines {
-  var outlines = Outlines {
-    corners: hull.faces.map(([a, b, c]) => {
-      point.circle_center(hull.points[a], hull.points[b], hull.points[c])
-    }),
+pub fn Arc.start(self) -> Direction {
+  match self {
+    :border(border) => border.start
+    :rim(rim) => rim.start
   }
-
-  if not hull.faces.is_empty() { outlines.merge_close_corners(hull) }
-  outlines
 }
 
-// Where four or more cells meet, several faces give the same corner but for rounding. Each corner
-// takes over the ones that are joined to it and negligibly far away, so none moves more than once.
-fn Outlines.merge_close_corners(edit self, hull: Hull) {
-  var joined = Map<Size, List<Size>>()
-  for spokes in hull.spokes {
-    var before = spokes[spokes.size - 1].face
-    for spoke in spokes {
-      if @gap(before, spoke.face) <= 2.0 * negligible_length {
-        joined.get_or_insert(before, []).push(spoke.face)
-      }
+pub fn Arc.end(self) -> Direction {
+  match self {
+    :border(border) => border.end
+    :rim(rim) => rim.end
+  }
+}
 
-      before = spoke.face
+pub fn Arc.length(self) -> F64 {
+  match self {
+    :border(border) => border.length
+    :rim(rim) => rim.length
+  }
+}
+
+// Returns the place that's a fraction of the way along the arc.
+pub fn Arc.point_at(self, fraction: F64) -> Direction {
+  require 0.0 <= fraction <= 1.0
+
+  match self {
+    :border(border) => border.point_at(fraction)
+    :rim(rim) => rim.point_at(fraction)
+  }
+}
+
+pub fn of_cell(hull: Hull, tiling: Tiling, cell: Size, reach: F64) -> List<Arc> {
+  claim is_closed(result)
+
+  if reach == 0.0 { return [] }
+
+  center = hull.points[cell].direction
+  match cover.of_cell(hull, tiling, cell, Cutter(reach)) {
+    :cell => tiling.borders(hull, cell).map(border => Arc.border(border))
+    :cap => [:rim(whole_circle(center, reach))]
+    :sectors(sectors) => chain(sectors, tiling.borders(hull, cell), center, reach)
+  }
+}
+
+// Each arc ends just where the next one starts, and the last where the first does.
+pub spec fn is_closed(arcs: [Arc]) -> Bool {
+  is_chain(arcs) and (arcs.is_empty() or arcs[arcs.size - 1].end() == arcs[0].start())
+}
+
+spec fn is_chain(arcs: [Arc]) -> Bool {
+  every index in 1..arcs.size { arcs[index - 1].end() == arcs[index].start() }
+}
+
+fn whole_circle(center: Direction, radius: F64) -> Rim {
+  across = center.vector().unit_perpendicular() else panic("a direction has length 1")
+  start = direction.toward(center.vector() * radius.cos() + across * radius.sin())
+  Rim { center, radius, start, end: start, length: tau * radius.sin() }
+}
+
+fn chain(sectors: [Sector], borders: [Border], center: Direction, radius: F64) -> List<Arc> {
+  claim is_closed(result)
+
+  pieces = sectors.map(sector => piece_of(borders[sector.stretch.border], sector.stretch))
+  var arcs = List<Arc>()
+  for index, sector in sectors {
+    invariant is_chain(arcs) and arcs.is_empty() == (index == 0)
+    invariant if index > 0 {
+      arcs[0].start() == pieces[0].start
+        and arcs[arcs.size - 1].end() == pieces[index % pieces.size].start
+    }
+
+    (piece, end) = (pieces[index], pieces[(index + 1) % pieces.size].start)
+    length = sector.gap * radius.sin()
+    if sector.is_rim_next and length > negligible_length {
+      arcs.push(:border(piece))
+      arcs.push(:rim(Rim { center, radius, start: piece.end, end, length }))
+    } else {
+      // A rim of negligible length counts as a corner, as such a border does.
+      arcs.push(:border(Border { ..piece, end }))
     }
   }
 
-  var is_settled = List.filled(@corners.size, false), pending = List<Size>()
-  for first, _ in joined {
-    if is_settled[first] { continue }
-    is_settled[first] = true
-    pending.push(first)
-    while pending.pop() is some(face) {
-      others = joined.get(face) else continue
-      for other in others {
-        if not is_settled[other] and @gap(first, other) <= negligible_length {
-          is_settled[other] = true
-          @corners[other] = @corners[first]
-          pending.push(other)
-        }
-      }
-    }
+  arcs
+}
+
+fn piece_of(border: Border, stretch: Stretch) -> Border {
+  if stretch.is_whole() { return border }
+
+  Border {
+    ..border,
+    start: if stretch.is_start_cut { stretch.place_at(stretch.start) } else { border.start },
+    end: if stretch.is_end_cut { stretch.place_at(stretch.end) } else { border.end },
+    length: stretch.length(),
   }
-}
-
-fn Outlines.gap(self, face: Size, other: Size) -> F64 {
-  (@corners[face].vector() - @corners[other].vector()).length()
-}
-
-// Returns the spokes that cross a border of the cell. The rest lead to cells that it only touches.
-fn Outlines.crossing_spokes(self, hull: Hull, cell: Size) -> List<Spoke> {
-  spokes = hull.spokes[cell]
-  if hull.faces.is_empty() { return spokes }
-
-  var crossing = List<Spoke>(), before = spokes[spokes.size - 1].face
-  for spoke in spokes {
-    if @corners[before] != @corners[spoke.face] { crossing.push(spoke) }
-    before = spoke.face
-  }
-
-  crossing
-}
-
-pub fn Outlines.cells_across(self, hull: Hull, cell: Size) -> List<Size> {
-  @crossing_spokes(hull, cell).map(spoke => spoke.neighbor)
-}
-
-// Returns a cell's corners, counterclockwise. Each is the start of the border with the same index.
-pub fn Outlines.corners_of(self, hull: Hull, cell: Size) -> List<Direction> {
-  if hull.faces.is_empty() { return [] }
-
-  spokes = @crossing_spokes(hull, cell)
-  List.filled_by(spokes.size, index => @corners[spokes[(index - 1).floor_mod(spokes.size)].face])
-}
-
-pub fn Outlines.borders(self, hull: Hull, cell: Size) -> List<Border> {
-  claim result.map(border => border.neighbor) == @cells_across(hull, cell)
-
-  across = @cells_across(hull, cell)
-  if hull.points.size == 2 {
-    return across.map(neighbor => whole_circle(hull, cell, neighbor))
-  }
-
-  corners = @corners_of(hull, cell)
-  List.filled_by(across.size, index => {
-    (start, end) = (corners[index], corners[(index + 1) % corners.size])
-    axis = axis_between(hull, cell, across[index])
-    Border { neighbor: across[index], start, end, axis, length: start.distance_to(end) }
-  })
-}
-
-fn whole_circle(hull: Hull, cell: Size, neighbor: Size) -> Border {
-  // Both cells start their border at the same place.
-  across = axis_between(hull, 0, 1).vector().unit_perpendicular() else panic("an axis has length 1")
-  start = direction.toward(across)
-  Border { neighbor, start, end: start, axis: axis_between(hull, cell, neighbor), length: tau }
-}
-
-fn axis_between(hull: Hull, cell: Size, neighbor: Size) -> Direction {
-  direction.toward(hull.points[neighbor].chord_to(hull.points[cell]))
 }

@@ -9,8 +9,9 @@ import ./cap { Cap }
 import ./direction { Direction }
 import ./hull { Hull }
 import ./offset { Offset, far }
-import ./outline { Outlines, negligible_length }
 import ./point { Point }
+import ./rounding { negligible_length }
+import ./tiling { Tiling }
 
 // The great circle that's halfway between a site and its neighbor. These are unit vectors: `axis`
 // points to the site's side, `nearest` to spot 0, and `ahead` a quarter turn on from that.
@@ -59,10 +60,10 @@ pub type Stretch {
   pub readonly is_end_cut: Bool = false,
 }
 
-// Returns a cell's borders, in the order of `Outlines.borders`.
-pub fn of_cell(hull: Hull, outlines: Outlines, cell: Size) -> List<Stretch> {
-  across = outlines.cells_across(hull, cell)
-  corners = outlines.corners_of(hull, cell).map(corner => corner.vector())
+// Returns a cell's borders, in the order of `Tiling.borders`.
+pub fn of_cell(hull: Hull, tiling: Tiling, cell: Size) -> List<Stretch> {
+  across = tiling.cells_across(hull, cell)
+  corners = tiling.corners_of(hull, cell).map(corner => corner.vector())
   List.filled_by(across.size, border => {
     neighbor = across[border]
     bisector = Bisector(hull.points[cell], hull.points[neighbor])

@@ -39,8 +39,8 @@ test "rounding never gives a place to a site that's 4e-15 radians farther" {
   // A step toward one site is also a step away from the other.
   step = 2e-15.to_degrees()
   for middle in -89..=89 {
-    for reach in 1..=10 {
-      (halfway, offset) = (F64(middle), F64(reach))
+    for degrees in 1..=10 {
+      (halfway, offset) = (F64(middle), F64(degrees))
       regions = divide_among([at(0.0, halfway - offset), at(0.0, halfway + offset)])
       expect regions.owner(at(0.0, halfway - step)) == 0
       expect regions.owner(at(0.0, halfway + step)) == 1

@@ -23,17 +23,17 @@ proof fn close_home_is_searched(leader: Direction, position: Direction) {
   require are_close_on_each_axis(leader, position)
   claim is_searched(home_of(leader), position)
 
-  slabs_in_reach(position.vector().x, leader.vector().x)
-  slabs_in_reach(position.vector().y, leader.vector().y)
-  slabs_in_reach(position.vector().z, leader.vector().z)
+  slabs_within_margin(position.vector().x, leader.vector().x)
+  slabs_within_margin(position.vector().y, leader.vector().y)
+  slabs_within_margin(position.vector().z, leader.vector().z)
 }
 
-proof fn slabs_in_reach(center: F64, other: F64) {
+proof fn slabs_within_margin(center: F64, other: F64) {
   require -1.001 <= center <= 1.001, -1.001 <= other <= 1.001, (other - center).abs() <= 1.005e-12
-  claim slab_at(center - reach) <= slab_at(other) <= slab_at(center + reach)
+  claim slab_at(center - search_margin) <= slab_at(other) <= slab_at(center + search_margin)
 
-  slabs_are_in_order(center - reach, other)
-  slabs_are_in_order(other, center + reach)
+  slabs_are_in_order(center - search_margin, other)
+  slabs_are_in_order(other, center + search_margin)
 }
 
 proof fn slabs_are_in_order(low: F64, high: F64) {
