@@ -17,6 +17,7 @@ import ./src/neighbors
 import ./src/outline
 import ./src/point { Point }
 import ./src/reach
+import ./src/search/locator { Locator }
 import ./src/stretch { Cutter }
 import ./src/tiling { Tiling }
 
@@ -77,7 +78,7 @@ pub type Regions<Label: Owned + Copy> {
   pub readonly cells: List<Cell<Label>>,
   // The number of each site's cell. It differs from the site's own index once two sites coincide.
   pub readonly cell_of_site: List<Size>,
-  hull: Hull,
+  locator: Locator,
   tiling: Tiling,
 }
   // Neighbors are mutual, and no cell is its own.
@@ -92,13 +93,13 @@ pub type Regions<Label: Owned + Copy> {
   }
   // Two cells are neighbors just when the first has a border with the second.
   claim every number, cell in @cells {
-    if @tiling.cells_across(@hull, number) returns across {
+    if @tiling.cells_across(@locator.hull, number) returns across {
       every later in number + 1..@cells.size { cell.neighbors.has(later) == across.has(later) }
     }
   }
   // The hull that answers `owner` and `journey` is the hull of these cells' positions.
-  claim @hull.points.size == @cells.size
-  claim every number, cell in @cells { @hull.points[number].direction == cell.position }
+  claim @locator.hull.points.size == @cells.size
+  claim every number, cell in @cells { @locator.hull.points[number].direction == cell.position }
 
 pub data NoSites {}
 
@@ -192,7 +193,7 @@ pub fn divide<Label: Owned + Copy>(sites: [Site<Label>]) -> Regions<Label> fails
     }
   })
 
-  Regions { cells, cell_of_site: groups.of_site, hull, tiling }
+  Regions { cells, cell_of_site: groups.of_site, locator: Locator(hull), tiling }
 }
 
 // Returns a cell's borders, counterclockwise. Each starts at the corner with the same index, and
@@ -204,7 +205,7 @@ pub fn Regions.borders(self, cell: Size) -> List<Border> {
     @cells[cell].neighbors.has(later) == result.any(border => border.neighbor == later)
   }
 
-  @tiling.borders(@hull, cell)
+  @tiling.borders(@locator.hull, cell)
 }
 
 // Returns the number of the cell that a place is in. A place on a border or a corner belongs to the
@@ -214,13 +215,13 @@ pub fn Regions.owner(self, place: Direction) -> Size {
   claim result < @cells.size
 
   // No cell's position is nearer, and those of all the earlier cells are farther.
-  claim if @hull.is_searchable(place) {
+  claim if locator.is_searchable(@locator.hull, place) {
     spec position = @cells[result].position
     (every cell in @cells { not place.is_nearer_to(cell.position, position) })
       and (every cell in @cells[..result] { place.is_nearer_to(position, cell.position) })
   }
 
-  @hull.nearest(place)
+  @locator.nearest(place)
 }
 
 // Returns the cells that a journey crosses, in order. It takes the shortest way from each waypoint
@@ -261,7 +262,7 @@ pub fn Regions.journey(self, waypoints: [Direction]) -> List<Leg> fails Opposite
     }
   }
 
-  journey.legs(@hull, waypoints)
+  journey.legs(@locator, waypoints)
 }
 
 // Gives each cell its own reach, from one distance in radians for each, in the order of the cells.
@@ -332,7 +333,7 @@ pub fn Regions.areas_within(self, reach: any CellReach) -> Areas {
 }
 
 fn Regions.covered_area(self, cell: Size, cutter: Cutter) -> F64 {
-  area.covered(cover.of_cell(@hull, @tiling, cell, cutter), cutter.cap, @cells[cell].area)
+  area.covered(cover.of_cell(@locator.hull, @tiling, cell, cutter), cutter.cap, @cells[cell].area)
 }
 
 // Returns the edge of a cell's covered part, as a closed chain of arcs with that part on its left.
@@ -343,7 +344,7 @@ pub fn Regions.outline_within(self, cell: Size, reach: any CellReach) -> List<Ar
 
   claim outline.is_closed(result)
 
-  outline.of_cell(@hull, @tiling, cell, reach.of_cell(cell).radians)
+  outline.of_cell(@locator.hull, @tiling, cell, reach.of_cell(cell).radians)
 }
 
 // Returns each cell's neighbors within reach, in ascending order. They're the cells that it shares
@@ -363,7 +364,7 @@ pub fn Regions.neighbors_within(self, reach: any CellReach) -> List<List<Size>> 
   var cutter = Cutter(reach.of_cell(0).radians)
   neighbors.from_borders(List.filled_by(@cells.size, cell => {
     cutter.set_reach(reach.of_cell(cell).radians)
-    borders = stretch.of_cell(@hull, @tiling, cell)
+    borders = stretch.of_cell(@locator.hull, @tiling, cell)
     var across = cutter.covered(borders).filter_map(each => {
       // A border is as far from one cell's position as from the other's, so it can be cut at the
       // neighbor's reach from this side.
@@ -411,7 +412,7 @@ pub fn Regions.journey_within(self, waypoints: [Direction], reach: any CellReach
     }
   }
 
-  marked_journey.legs(@hull, waypoints, reach)
+  marked_journey.legs(@locator, waypoints, reach)
 }
 
 // A place, with the cell that owns it and its distance from that cell's position.
@@ -423,7 +424,7 @@ pub fn Regions.worst_served(self) -> WorstServed {
   claim result.owner == @owner(result.place)
   claim identical(result.distance, @cells[result.owner].position.distance_to(result.place))
 
-  place = farthest.place(@hull, @tiling)
+  place = farthest.place(@locator.hull, @tiling)
   owner = @owner(place)
   WorstServed { place, owner, distance: @cells[owner].position.distance_to(place) }
 }

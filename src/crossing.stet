@@ -9,21 +9,22 @@ import ./direction { Direction }
 import ./exact { Vector }
 import ./hull { Hull }
 import ./point { Target }
+import ./search/locator { Locator }
 
 // A cell that the arc passes through, and where it leaves that cell or ends.
 pub data Passage { cell: Size, exit: Direction }
 
 // The ends can't be opposite. Where the arc meets a corner, or starts on a border, some passages
 // may have no length.
-pub fn passages(hull: Hull, start: Direction, end: Direction) -> List<Passage> {
-  claim every passage in result { passage.cell < hull.points.size }
+pub fn passages(locator: Locator, start: Direction, end: Direction) -> List<Passage> {
+  claim every passage in result { passage.cell < locator.hull.points.size }
 
   line = Line { start: start.exact().vector, end: end.exact().vector, goal: Target(end) }
-  var found = List<Passage>(), cell = hull.nearest(start)
+  var found = List<Passage>(), cell = locator.nearest(start)
 
   // Each step is to a site that's nearer to the end, so no cell comes twice.
   loop {
-    rivals = line.rivals(hull, cell)
+    rivals = line.rivals(locator.hull, cell)
     owner = owner_along(cell, rivals)
     next = first_to_overtake(rivals) else {
       found.push(Passage { cell: owner, exit: end })

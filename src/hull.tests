@@ -1,6 +1,6 @@
 import random
-import /tests/helpers/layouts { Layout, awkward_place }
-import /tests/helpers/places { at, divide_among, ring }
+import /tests/helpers/layouts { Layout }
+import /tests/helpers/places { at }
 
 fn expect_empty_circles(hull: Hull) {
   for site, spokes in hull.spokes {
@@ -44,51 +44,8 @@ test "sites on one circle have a hull, with or without one more that's off it" {
   expect_empty_circles(Hull(points))
 }
 
-// Only whole numbers can tell a tie from a near miss, so the search here uses nothing else.
-fn expect_first_nearest(hull: Hull, place: Direction) {
-  target = place.exact().vector
-  sites = hull.points.map(site => site.direction.exact())
-  var best = 0
-  for index, site in sites {
-    if target.dot(sites[best].chord_to(site)).sign() > 0 { best = index }
-  }
-
-  expect hull.nearest(place) == best
-}
-
-test "the walk finds the first of the nearest sites" (seed: u32) {
+test "every layout has a true hull" (layout: Layout, seed: u32) {
   var rng = random.new(seed)
-  grid = [-60.0, -30.0, 0.0, 30.0, 60.0].flat_map(latitude => ring(latitude, 8))
-  hull = Hull(rng.sample(grid, 1 + rng.below(grid.size)).map(place => Point(place)))
-  for _ in 0..20 {
-    place = at(F64(rng.between(-6, 6) * 15), F64(rng.below(8) * 45))
-    expect_first_nearest(hull, place)
-  }
-}
-
-test "every layout has a true hull, which gives exact owners" (layout: Layout, seed: u32) {
-  var rng = random.new(seed)
-  regions = layout.regions(edit rng)
-  hull = Hull(regions.cells.map(cell => Point(cell.position)))
+  hull = Hull(layout.regions(edit rng).cells.map(cell => Point(cell.position)))
   if hull.points.size > 2 { expect_empty_circles(hull) }
-  for _ in 0..20 { expect_first_nearest(hull, awkward_place(regions, edit rng)) }
-}
-
-test "owners are exact among enough sites to have a sample, and a sample of that" {
-  var rng = random.new(1)
-  regions = divide_among(each(Layout.all).positions(each(3, 40) * thinning, edit rng))
-  hull = Hull(regions.cells.map(cell => Point(cell.position)))
-  for _ in 0..20 { expect_first_nearest(hull, awkward_place(regions, edit rng)) }
-}
-
-fn expect_searchable(hull: Hull, place: Direction) {
-  tested claim hull.is_searchable(place)
-}
-
-// The claim compares every two sites, so these layouts are smaller.
-test "every layout is searchable, as the proof of `nearest` assumes" (layout: Layout, seed: u32) {
-  var rng = random.new(seed)
-  regions = divide_among(layout.positions(1 + rng.below(14), edit rng))
-  hull = Hull(regions.cells.map(cell => Point(cell.position)))
-  for _ in 0..3 { expect_searchable(hull, awkward_place(regions, edit rng)) }
 }

@@ -4,8 +4,8 @@ import math { pi }
 import ./coincidence
 import ./crossing
 import ./direction { Direction }
-import ./hull { Hull }
 import ./rounding { negligible_length }
+import ./search/locator { Locator }
 
 // The part of a journey from entering a cell to leaving it.
 pub data Leg {
@@ -29,7 +29,7 @@ pub OppositeWaypoints is Shown {
   }
 }
 
-pub fn legs(hull: Hull, waypoints: [Direction]) -> List<Leg> fails OppositeWaypoints {
+pub fn legs(locator: Locator, waypoints: [Direction]) -> List<Leg> fails OppositeWaypoints {
   claim fails == any index in 0..waypoints.size - 1 {
     waypoints[index].distance_to(waypoints[index + 1]) >= pi - 1e-12
   }
@@ -39,15 +39,15 @@ pub fn legs(hull: Hull, waypoints: [Direction]) -> List<Leg> fails OppositeWaypo
   }
 
   claim if succeeds and waypoints.first() is some(first) {
-    result[0].entry == first and result[0].cell == hull.nearest(first)
+    result[0].entry == first and result[0].cell == locator.nearest(first)
   }
 
   claim if succeeds and waypoints.last() is some(last) {
-    result[result.size - 1].exit == last and result[result.size - 1].cell == hull.nearest(last)
+    result[result.size - 1].exit == last and result[result.size - 1].cell == locator.nearest(last)
   }
 
   claim if succeeds {
-    runs_forward(result) and every leg in result { leg.cell < hull.points.size }
+    runs_forward(result) and every leg in result { leg.cell < locator.hull.points.size }
   }
 
   claim if succeeds and result.last() is some(last) {
@@ -56,7 +56,7 @@ pub fn legs(hull: Hull, waypoints: [Direction]) -> List<Leg> fails OppositeWaypo
 
   claim if succeeds {
     every index, waypoint in waypoints {
-      if hull.nearest(waypoint) returns cell {
+      if locator.nearest(waypoint) returns cell {
         is_in_at(result, cell, distance_along(waypoints, index))
       }
     }
@@ -67,17 +67,17 @@ pub fn legs(hull: Hull, waypoints: [Direction]) -> List<Leg> fails OppositeWaypo
   }
 
   start = waypoints.first() else return []
-  var trail = Trail.starting(hull.nearest(start), start)
+  var trail = Trail.starting(locator.nearest(start), start)
   for index in 1..waypoints.size {
     invariant trail.last().exit == waypoints[index - 1]
     invariant identical(trail.last().exit_distance, distance_along(waypoints, index - 1))
     invariant every passed in 0..index {
-      if hull.nearest(waypoints[passed]) returns cell {
+      if locator.nearest(waypoints[passed]) returns cell {
         is_in_at(trail.legs, cell, distance_along(waypoints, passed))
       }
     }
 
-    trail.travel(hull, waypoints[index])
+    trail.travel(locator, waypoints[index])
   }
 
   trail.legs
@@ -138,24 +138,26 @@ fn Trail.starting(cell: Size, start: Direction) -> Trail {
 fn Trail.last(self) -> Leg { @legs[@legs.size - 1] }
 
 // Goes on by the shortest way to the next waypoint.
-fn Trail.travel(edit self, hull: Hull, end: Direction) {
+fn Trail.travel(edit self, locator: Locator, end: Direction) {
   claim @legs[0].entry == old @legs[0].entry and @legs[0].cell == old @legs[0].cell
-  claim @last().exit == end and @last().cell == hull.nearest(end)
+  claim @last().exit == end and @last().cell == locator.nearest(end)
   claim identical(
     @last().exit_distance,
     (old self).last().exit_distance + (old self).last().exit.distance_to(end),
   )
   claim continues(@legs, old @legs)
-  claim every index in old @legs.size..@legs.size { @legs[index].cell < hull.points.size }
+  claim every index in old @legs.size..@legs.size { @legs[index].cell < locator.hull.points.size }
 
   Leg { exit: start, exit_distance: traveled, .. } = @last()
   length: Length = start.distance_to(end)
   var reached = 0.0
-  for passage in crossing.passages(hull, start, end) {
+  for passage in crossing.passages(locator, start, end) {
     // The trail stays within this stage, so the last step, to its end, can't go backwards.
     invariant 0.0 <= reached <= length
     invariant @last().exit_distance <= traveled + reached
-    invariant every index in old @legs.size..@legs.size { @legs[index].cell < hull.points.size }
+    invariant every index in old @legs.size..@legs.size {
+      @legs[index].cell < locator.hull.points.size
+    }
 
     // Rounding can put a crossing just past the end. A cell that's only touched is left out.
     distance = min(start.distance_to(passage.exit), length)
@@ -167,7 +169,7 @@ fn Trail.travel(edit self, hull: Hull, end: Direction) {
     }
   }
 
-  @advance(hull.nearest(end), end, traveled + length)
+  @advance(locator.nearest(end), end, traveled + length)
 }
 
 // Records that the way from the trail's end to `exit` is in this cell.

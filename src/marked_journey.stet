@@ -3,9 +3,9 @@
 import math { pi }
 import ./course { Course, Run }
 import ./direction { Direction }
-import ./hull { Hull }
 import ./journey { Leg, OppositeWaypoints, distance_along }
 import ./reach { CellReach }
+import ./search/locator { Locator }
 
 // The part of a journey that's in one cell, and is either all covered or all uncovered.
 pub data MarkedLeg {
@@ -21,7 +21,7 @@ pub data MarkedLeg {
 
 pub fn MarkedLeg.length(self) -> F64 { @exit_distance - @entry_distance }
 
-pub fn legs(hull: Hull, waypoints: [Direction], reach: any CellReach) -> List<MarkedLeg>
+pub fn legs(locator: Locator, waypoints: [Direction], reach: any CellReach) -> List<MarkedLeg>
     fails OppositeWaypoints {
   claim fails == any index in 0..waypoints.size - 1 {
     waypoints[index].distance_to(waypoints[index + 1]) >= pi - 1e-12
@@ -39,16 +39,16 @@ pub fn legs(hull: Hull, waypoints: [Direction], reach: any CellReach) -> List<Ma
 
   claim if succeeds {
     every index, waypoint in waypoints {
-      if hull.nearest(waypoint) returns cell {
-        spec is_covered = reach.of_cell(cell).covers(hull.points[cell].direction, waypoint)
+      if locator.nearest(waypoint) returns cell {
+        spec is_covered = reach.of_cell(cell).covers(locator.hull.points[cell].direction, waypoint)
         is_marked_at(result, cell, is_covered, distance_along(waypoints, index))
       }
     }
   }
 
   start = waypoints.first() else return []
-  cell = hull.nearest(start)
-  is_start_covered = reach.of_cell(cell).covers(hull.points[cell].direction, start)
+  cell = locator.nearest(start)
+  is_start_covered = reach.of_cell(cell).covers(locator.hull.points[cell].direction, start)
   var trail = Trail.starting(cell, is_start_covered, start)
   for index in 1..waypoints.size {
     invariant every passed in 0..index - 1 {
@@ -56,15 +56,15 @@ pub fn legs(hull: Hull, waypoints: [Direction], reach: any CellReach) -> List<Ma
     }
 
     invariant every passed in 0..index {
-      if hull.nearest(waypoints[passed]) returns owner {
+      if locator.nearest(waypoints[passed]) returns owner {
         spec is_covered =
-          reach.of_cell(owner).covers(hull.points[owner].direction, waypoints[passed])
+          reach.of_cell(owner).covers(locator.hull.points[owner].direction, waypoints[passed])
         is_marked_at(trail.legs, owner, is_covered, distance_along(waypoints, passed))
       }
     }
 
     (from, to) = (waypoints[index - 1], waypoints[index])
-    stage = stage_between(hull, from, to) else fail OppositeWaypoints { index: index - 1 }
+    stage = stage_between(locator, from, to) else fail OppositeWaypoints { index: index - 1 }
     proof same_sum(
       trail.last().exit_distance,
       distance_along(waypoints, index - 1),
@@ -72,25 +72,25 @@ pub fn legs(hull: Hull, waypoints: [Direction], reach: any CellReach) -> List<Ma
       from.distance_to(to),
     )
 
-    trail.travel(hull, stage, reach)
+    trail.travel(locator, stage, reach)
   }
 
   trail.legs
 }
 
 // Returns the legs from one waypoint to the next, with no reach, or none if they're opposite.
-fn stage_between(hull: Hull, from: Direction, to: Direction) -> List<Leg>? {
+fn stage_between(locator: Locator, from: Direction, to: Direction) -> List<Leg>? {
   claim (result is none) == (from.distance_to(to) >= pi - 1e-12)
   claim if result is some(stage) {
     stage.size > 0
       and journey.is_unbroken(stage)
       and journey.runs_forward(stage)
       and stage[stage.size - 1].exit == to
-      and stage[stage.size - 1].cell == hull.nearest(to)
+      and stage[stage.size - 1].cell == locator.nearest(to)
       and stage[stage.size - 1].exit_distance == from.distance_to(to)
   }
 
-  stage = journey.legs(hull, [from, to]) catch _ { return none }
+  stage = journey.legs(locator, [from, to]) catch _ { return none }
   proof adding_to_zero(stage[stage.size - 1].exit_distance, from.distance_to(to))
   stage
 }
@@ -151,18 +151,18 @@ fn Trail.starting(cell: Size, is_covered: Bool, start: Direction) -> Trail {
 fn Trail.last(self) -> MarkedLeg { @legs[@legs.size - 1] }
 
 // Goes on to the next waypoint, by the legs of the journey to it from the last one.
-fn Trail.travel(edit self, hull: Hull, stage: [Leg], reach: any CellReach) {
+fn Trail.travel(edit self, locator: Locator, stage: [Leg], reach: any CellReach) {
   proved require stage.size > 0 and journey.is_unbroken(stage) and journey.runs_forward(stage)
 
   spec goal = stage[stage.size - 1]
   claim continues(@legs, old @legs)
   claim @last().exit == goal.exit and @last().cell == goal.cell
   claim @last().is_covered
-    == reach.of_cell(goal.cell).covers(hull.points[goal.cell].direction, goal.exit)
+    == reach.of_cell(goal.cell).covers(locator.hull.points[goal.cell].direction, goal.exit)
   claim identical(@last().exit_distance, (old self).last().exit_distance + goal.exit_distance)
 
   end = stage[stage.size - 1]
-  is_end_covered = reach.of_cell(end.cell).covers(hull.points[end.cell].direction, end.exit)
+  is_end_covered = reach.of_cell(end.cell).covers(locator.hull.points[end.cell].direction, end.exit)
   course = Course(stage[0].entry, end.exit)
   traveled = @last().exit_distance
   for index, leg in stage {
@@ -174,7 +174,7 @@ fn Trail.travel(edit self, hull: Hull, stage: [Leg], reach: any CellReach) {
 
     // A leg that's all on the rim could have either mark, so it takes one that adds no other leg.
     rim_mark = if index == stage.size - 1 { is_end_covered } else { @last().is_covered }
-    site = hull.points[leg.cell].direction
+    site = locator.hull.points[leg.cell].direction
     runs = course.runs(leg.entry_distance, leg.exit_distance, site, reach.of_cell(leg.cell).radians)
     @follow(leg, runs, rim_mark, course, traveled)
   }

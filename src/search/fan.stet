@@ -1,8 +1,10 @@
-// Rules out most of a site's neighbors at once, as being farther from a place than the site is.
+// An aid to speed, which rules out most of a site's neighbors at once, as being farther from a
+// place than the site is.
 
+import ../direction { Direction }
+import ../exact { Vector }
+import ../hull { Hull }
 import ./cone { all_point_away, points_away }
-import ./direction { Direction }
-import ./exact { Vector }
 
 // The neighbors are halved again and again, into batches. Each batch's bounds are a few vectors
 // that enclose the chords from the site to its neighbors.
@@ -12,6 +14,55 @@ pub type Fan {
   bounds: Map<Batch, List<Vector>>,
 }
   claim every batch, bounds in @bounds { rules_out(bounds, @site, @neighbors, batch) }
+
+// Returns a fan for each site whose cell touches many more cells than it has neighbors.
+pub fn where_needed(hull: Hull) -> Map<Size, Fan> {
+  claim every site, fan in result { fan.is_for(hull, site) }
+
+  var fans = Map<Size, Fan>()
+  for site in 0..hull.points.size {
+    if touches_many(hull, site) {
+      neighbors = hull.spokes[site].map(spoke => hull.points[spoke.neighbor].direction)
+      fans[site] = Fan(hull.points[site].direction, neighbors)
+    }
+  }
+
+  fans
+}
+
+// Whether it's this site's fan, with a neighbor for each spoke, in the same order.
+pub spec fn Fan.is_for(self, hull: Hull, site: Size) -> Bool {
+  site < hull.points.size
+    and site < hull.spokes.size
+    and @site == hull.points[site].direction
+    and @neighbors.size == hull.spokes[site].size
+    and every index, spoke in hull.spokes[site] {
+      spoke.neighbor < hull.points.size
+        and @neighbors[index] == hull.points[spoke.neighbor].direction
+    }
+}
+
+// More spokes than this are too many to compare one by one, in whole numbers.
+const many_spokes = 128
+
+// If rounding moves a site just inside a ring, it gets spokes to many of the ring's sites, across
+// borders that are too short to count. Such a spoke ends almost on the circle through the site and
+// the ends of the spokes on either side.
+fn touches_many(hull: Hull, site: Size) -> Bool {
+  points = hull.points
+  spokes = hull.spokes[site]
+  if spokes.size <= many_spokes { return false }
+
+  // This takes each three spokes in a row, and judges the middle one. It needn't wrap round to
+  // judge the first and the last, since only speed depends on the count, and two hardly change it.
+  var touched = 0
+  for index in 2..spokes.size {
+    (a, b, c) = (spokes[index - 2].neighbor, spokes[index - 1].neighbor, spokes[index].neighbor)
+    if points[b].is_near_circle(points[c], points[site], points[a]) { touched += 1 }
+  }
+
+  touched > many_spokes
+}
 
 data Batch { start: Size, end: Size }
 

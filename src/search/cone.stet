@@ -1,7 +1,7 @@
 // If three vectors point away from a place, so do all that lie between them.
 
-import ./direction { Direction }
-import ./exact { Vector, VectorValue }
+import ../direction { Direction }
+import ../exact { Vector, VectorValue }
 
 pub spec fn points_away(vector: Vector, place: Direction) -> Bool {
   opaque
