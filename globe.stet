@@ -12,6 +12,7 @@ import ./src/direction
 import ./src/farthest
 import ./src/hull { Hull }
 import ./src/journey
+import ./src/leg
 import ./src/marked_journey
 import ./src/neighbors
 import ./src/outline
@@ -29,7 +30,7 @@ pub type DirectionError = direction.DirectionError
 pub type Border = tiling.Border
 
 // The part of a journey that's in one cell.
-pub type Leg = journey.Leg
+pub type Leg = leg.Leg
 pub type OppositeWaypoints = journey.OppositeWaypoints
 
 // How far each cell's position serves. Make one with Reach.from_radians. A place is covered if it's
@@ -49,7 +50,7 @@ pub type Arc = outline.Arc
 pub type Rim = outline.Rim
 
 // The part of a journey that's in one cell, and is either all covered or all uncovered.
-pub type MarkedLeg = marked_journey.MarkedLeg
+pub type MarkedLeg = leg.MarkedLeg
 
 // A site joins the earliest cell whose position is no more than this many radians away.
 pub const coincidence_tolerance = coincidence.tolerance
@@ -232,7 +233,7 @@ pub fn Regions.journey(self, waypoints: [Direction]) -> List<Leg> fails Opposite
   }
 
   claim if succeeds {
-    journey.is_unbroken(result) and result.is_empty() == waypoints.is_empty()
+    leg.is_unbroken(result) and result.is_empty() == waypoints.is_empty()
   }
 
   claim if succeeds and waypoints.first() is some(first) {
@@ -248,16 +249,16 @@ pub fn Regions.journey(self, waypoints: [Direction]) -> List<Leg> fails Opposite
   }
 
   // Distances never run backwards, and end at the length of the whole route.
-  claim if succeeds { journey.runs_forward(result) }
+  claim if succeeds { leg.runs_forward(result) }
   claim if succeeds and result.last() is some(last) {
-    last.exit_distance == journey.distance_along(waypoints, waypoints.size - 1)
+    last.exit_distance == leg.distance_along(waypoints, waypoints.size - 1)
   }
 
   // When it has gone as far as a waypoint, it's in the cell that owns that waypoint.
   claim if succeeds {
     every index, waypoint in waypoints {
       if @owner(waypoint) returns cell {
-        journey.is_in_at(result, cell, journey.distance_along(waypoints, index))
+        leg.is_in_at(result, cell, leg.distance_along(waypoints, index))
       }
     }
   }
@@ -390,14 +391,14 @@ pub fn Regions.journey_within(self, waypoints: [Direction], reach: any CellReach
 
   // The legs run in order with no gap, from the first waypoint to the last.
   claim if succeeds {
-    marked_journey.is_unbroken(result)
-      and marked_journey.runs_forward(result)
+    leg.is_unbroken(result)
+      and leg.runs_forward(result)
       and result.is_empty() == waypoints.is_empty()
   }
 
   claim if succeeds and waypoints.first() is some(first) { result[0].entry == first }
   claim if succeeds and waypoints.last() is some(last) {
-    spec length = journey.distance_along(waypoints, waypoints.size - 1)
+    spec length = leg.distance_along(waypoints, waypoints.size - 1)
     result[result.size - 1].exit == last and result[result.size - 1].exit_distance == length
   }
 
@@ -406,8 +407,8 @@ pub fn Regions.journey_within(self, waypoints: [Direction], reach: any CellReach
     every index, waypoint in waypoints {
       if @owner(waypoint) returns cell {
         spec is_covered = @cells[cell].position.distance_to(waypoint) <= reach.of_cell(cell).radians
-        spec distance = journey.distance_along(waypoints, index)
-        marked_journey.is_marked_at(result, cell, is_covered, distance)
+        spec distance = leg.distance_along(waypoints, index)
+        leg.is_marked_at(result, cell, is_covered, distance)
       }
     }
   }

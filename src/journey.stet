@@ -4,21 +4,10 @@ import math { pi }
 import ./coincidence
 import ./crossing
 import ./direction { Direction }
+import ./leg { Leg, distance_along, is_in_at, is_unbroken, runs_forward }
 import ./rounding { negligible_length }
 import ./search/locator { Locator }
-
-// The part of a journey from entering a cell to leaving it.
-pub data Leg {
-  // The cell's number.
-  cell: Size,
-  entry: Direction,
-  exit: Direction,
-  // In radians traveled since the first waypoint.
-  entry_distance: F64,
-  exit_distance: F64,
-}
-
-pub fn Leg.length(self) -> F64 { @exit_distance - @entry_distance }
+import ./trail { Trail, continues, still_in_order }
 
 // The waypoint at this index is opposite the next, so every way between them is equally short.
 pub data OppositeWaypoints { index: Size }
@@ -26,6 +15,18 @@ pub data OppositeWaypoints { index: Size }
 pub OppositeWaypoints is Shown {
   fn text(self) -> Text {
     "waypoints {@index} and {@index + 1} are opposite, so add one between them to choose a route"
+  }
+}
+
+// Fails for the first waypoint that's opposite the next.
+pub fn refuse_opposites(waypoints: [Direction]) fails OppositeWaypoints {
+  claim fails == any index in 0..waypoints.size - 1 {
+    waypoints[index].distance_to(waypoints[index + 1]) >= pi - 1e-12
+  }
+
+  for index in 0..waypoints.size - 1 {
+    distance = waypoints[index].distance_to(waypoints[index + 1])
+    if distance >= pi - coincidence.tolerance { fail OppositeWaypoints { index } }
   }
 }
 
@@ -62,12 +63,9 @@ pub fn legs(locator: Locator, waypoints: [Direction]) -> List<Leg> fails Opposit
     }
   }
 
-  for index in 0..waypoints.size - 1 {
-    if are_opposite(waypoints[index], waypoints[index + 1]) { fail OppositeWaypoints { index } }
-  }
-
+  refuse_opposites(waypoints)
   start = waypoints.first() else return []
-  var trail = Trail.starting(locator.nearest(start), start)
+  var trail = Trail<Leg>.starting(locator.nearest(start), (), start)
   for index in 1..waypoints.size {
     invariant trail.last().exit == waypoints[index - 1]
     invariant identical(trail.last().exit_distance, distance_along(waypoints, index - 1))
@@ -77,86 +75,50 @@ pub fn legs(locator: Locator, waypoints: [Direction]) -> List<Leg> fails Opposit
       }
     }
 
-    trail.travel(locator, waypoints[index])
+    travel(edit trail, locator, waypoints[index])
   }
 
   trail.legs
 }
 
-fn are_opposite(a: Direction, b: Direction) -> Bool {
-  a.distance_to(b) >= pi - coincidence.tolerance
-}
+// Returns the legs from one waypoint to the next, which can't be opposite.
+pub fn stage_between(locator: Locator, from: Direction, to: Direction) -> List<Leg> {
+  claim result.size > 0 and is_unbroken(result) and runs_forward(result)
+  claim result[result.size - 1].exit == to and result[result.size - 1].cell == locator.nearest(to)
+  claim result[result.size - 1].exit_distance == from.distance_to(to)
 
-// Each leg starts just where the one before it ends, and is in another cell.
-pub spec fn is_unbroken(legs: [Leg]) -> Bool {
-  every index in 1..legs.size {
-    legs[index].entry == legs[index - 1].exit
-      and identical(legs[index].entry_distance, legs[index - 1].exit_distance)
-      and legs[index].cell != legs[index - 1].cell
-  }
-}
-
-// Distances start at 0, and no leg ends before it starts.
-pub spec fn runs_forward(legs: [Leg]) -> Bool {
-  (legs.is_empty() or legs[0].entry_distance == 0.0)
-    and every leg in legs { 0.0 <= leg.entry_distance <= leg.exit_distance }
-}
-
-// Returns the length of the route from the first waypoint to the one at this index.
-pub spec fn distance_along(waypoints: [Direction], index: Int) -> F64 {
-  if index <= 0 or index >= waypoints.size { return 0.0 }
-  distance_along(waypoints, index - 1) + waypoints[index - 1].distance_to(waypoints[index])
-}
-
-// Whether the journey is in this cell when it has gone this far.
-pub spec fn is_in_at(legs: [Leg], cell: Size, distance: F64) -> Bool {
-  any leg in legs {
-    leg.cell == cell and leg.entry_distance <= distance <= leg.exit_distance
-  }
-}
-
-// Whether the later legs keep all of the earlier ones, though they may go on in the same cell.
-spec fn continues(later: [Leg], earlier: [Leg]) -> Bool {
-  earlier.size <= later.size and every index, leg in earlier {
-    later[index].cell == leg.cell
-      and later[index].entry_distance == leg.entry_distance
-      and later[index].exit_distance >= leg.exit_distance
-  }
+  var trail = Trail<Leg>.starting(locator.nearest(from), (), from)
+  travel(edit trail, locator, to)
+  proof adding_to_zero(trail.last().exit_distance, from.distance_to(to))
+  trail.legs
 }
 
 // The prover can't follow the arc tangent in `distance_to`, so its sign is checked at run time.
 type Length = F64 where it >= 0.0
 
-// A journey so far.
-type Trail { legs: List<Leg> }
-  claim @legs.size > 0 and is_unbroken(@legs) and runs_forward(@legs)
-
-fn Trail.starting(cell: Size, start: Direction) -> Trail {
-  Trail { legs: [Leg { cell, entry: start, exit: start, entry_distance: 0.0, exit_distance: 0.0 }] }
-}
-
-fn Trail.last(self) -> Leg { @legs[@legs.size - 1] }
-
 // Goes on by the shortest way to the next waypoint.
-fn Trail.travel(edit self, locator: Locator, end: Direction) {
-  claim @legs[0].entry == old @legs[0].entry and @legs[0].cell == old @legs[0].cell
-  claim @last().exit == end and @last().cell == locator.nearest(end)
+fn travel(edit trail: Trail<Leg>, locator: Locator, end: Direction) {
+  claim trail.legs[0].entry == old trail.legs[0].entry
+    and trail.legs[0].cell == old trail.legs[0].cell
+  claim trail.last().exit == end and trail.last().cell == locator.nearest(end)
   claim identical(
-    @last().exit_distance,
-    (old self).last().exit_distance + (old self).last().exit.distance_to(end),
+    trail.last().exit_distance,
+    (old trail).last().exit_distance + (old trail).last().exit.distance_to(end),
   )
-  claim continues(@legs, old @legs)
-  claim every index in old @legs.size..@legs.size { @legs[index].cell < locator.hull.points.size }
+  claim continues(trail.legs, old trail.legs)
+  claim every index in old trail.legs.size..trail.legs.size {
+    trail.legs[index].cell < locator.hull.points.size
+  }
 
-  Leg { exit: start, exit_distance: traveled, .. } = @last()
+  Leg { exit: start, exit_distance: traveled, .. } = trail.last()
   length: Length = start.distance_to(end)
   var reached = 0.0
   for passage in crossing.passages(locator, start, end) {
     // The trail stays within this stage, so the last step, to its end, can't go backwards.
     invariant 0.0 <= reached <= length
-    invariant @last().exit_distance <= traveled + reached
-    invariant every index in old @legs.size..@legs.size {
-      @legs[index].cell < locator.hull.points.size
+    invariant trail.last().exit_distance <= traveled + reached
+    invariant every index in old trail.legs.size..trail.legs.size {
+      trail.legs[index].cell < locator.hull.points.size
     }
 
     // Rounding can put a crossing just past the end. A cell that's only touched is left out.
@@ -164,39 +126,20 @@ fn Trail.travel(edit self, locator: Locator, end: Direction) {
     if distance - reached > negligible_length {
       proof is_between(reached, start.distance_to(passage.exit), length)
       proof still_in_order(traveled, reached, distance)
-      @advance(passage.cell, passage.exit, traveled + distance)
+      trail.advance(passage.cell, (), passage.exit, traveled + distance)
       reached = distance
     }
   }
 
-  @advance(locator.nearest(end), end, traveled + length)
-}
-
-// Records that the way from the trail's end to `exit` is in this cell.
-fn Trail.advance(edit self, cell: Size, exit: Direction, exit_distance: F64) {
-  proved require exit_distance >= @last().exit_distance
-  claim continues(@legs, old @legs) and identical(@last().exit_distance, exit_distance)
-
-  last = @last()
-  if cell == last.cell {
-    @legs[@legs.size - 1] = Leg { ..last, exit, exit_distance }
-  } else {
-    @legs.push(Leg {
-      cell,
-      entry: last.exit,
-      exit,
-      entry_distance: last.exit_distance,
-      exit_distance,
-    })
-  }
-}
-
-pub proof fn still_in_order(traveled: F64, near: F64, far: F64) {
-  require traveled >= 0.0, 0.0 <= near <= far
-  claim traveled + near <= traveled + far
+  trail.advance(locator.nearest(end), (), end, traveled + length)
 }
 
 proof fn is_between(reached: F64, exit: F64, length: F64) {
   require 0.0 <= reached <= length, min(exit, length) - reached > negligible_length
   claim reached <= min(exit, length) <= length
+}
+
+proof fn adding_to_zero(sum: F64, length: F64) {
+  require sum == 0.0 + length
+  claim sum == length
 }
