@@ -7,7 +7,6 @@ pub module
 import math { pi }
 import ./src/area
 import ./src/coincidence
-import ./src/cover
 import ./src/direction
 import ./src/farthest
 import ./src/hull { Hull }
@@ -44,6 +43,9 @@ pub type ReachesError = reach.ReachesError
 
 // A parameter that's `any CellReach` takes either a Reach or a Reaches.
 pub trait CellReach = reach.CellReach
+
+// The area that's covered in each cell, and the area that isn't covered in any.
+pub type Areas = area.Areas
 
 // An arc of a covered part's outline, which is a `:border(Border)` or a `:rim(Rim)`.
 pub type Arc = outline.Arc
@@ -174,14 +176,7 @@ pub fn divide<Label: Owned + Copy>(sites: [Site<Label>]) -> Regions<Label> fails
   groups = coincidence.group(sites.map(site => site.position))
   hull = Hull(groups.leaders.map(leader => Point(sites[leader].position)))
   tiling = Tiling(hull)
-  adjacent = neighbors.from_borders(List.filled_by(groups.leaders.size, number => {
-    tiling.cells_across(hull, number)
-  }))
-
-  if adjacent.any(list => list.size < min(2, adjacent.size - 1)) {
-    panic("a cell is too wide to lose its borders to rounding")
-  }
-
+  adjacent = neighbors.of_cells(hull, tiling)
   members = groups.members()
   cells = List.filled_by(groups.leaders.size, number => {
     corners = tiling.corners_of(hull, number)
@@ -309,9 +304,6 @@ pub fn Regions.server(self, place: Direction, reach: any CellReach) -> Size? {
   if reach.of_cell(cell).covers(@cells[cell].position, place) { cell } else { none }
 }
 
-// The area that's covered in each cell, and the area that isn't covered in any.
-pub data Areas { covered: List<F64>, uncovered: F64 }
-
 // A wholly covered cell has just its own `area`, and if they all are, `uncovered` is 0.
 pub fn Regions.areas_within(self, reach: any CellReach) -> Areas {
   require reach.fits(@cells.size)
@@ -320,21 +312,11 @@ pub fn Regions.areas_within(self, reach: any CellReach) -> Areas {
 
   // A cell's area goes by its own reach alone.
   claim every cell, found in result.covered {
-    identical(found, @covered_area(cell, Cutter(reach.of_cell(cell).radians)))
+    spec cutter = Cutter(reach.of_cell(cell).radians)
+    identical(found, area.covered(@locator.hull, @tiling, cell, @cells[cell].area, cutter))
   }
 
-  var cutter = Cutter(reach.of_cell(0).radians)
-  covered = List.filled_by(@cells.size, cell => {
-    cutter.set_reach(reach.of_cell(cell).radians)
-    @covered_area(cell, cutter)
-  })
-
-  uncovered = List.filled_by(@cells.size, cell => @cells[cell].area - covered[cell])
-  Areas { covered, uncovered: math.exact_sum(uncovered) }
-}
-
-fn Regions.covered_area(self, cell: Size, cutter: Cutter) -> F64 {
-  area.covered(cover.of_cell(@locator.hull, @tiling, cell, cutter), cutter.cap, @cells[cell].area)
+  area.within(@locator.hull, @tiling, @cells.map(cell => cell.area), reach)
 }
 
 // Returns the edge of a cell's covered part, as a closed chain of arcs with that part on its left.
@@ -362,21 +344,7 @@ pub fn Regions.neighbors_within(self, reach: any CellReach) -> List<List<Size>> 
     }
   }
 
-  var cutter = Cutter(reach.of_cell(0).radians)
-  neighbors.from_borders(List.filled_by(@cells.size, cell => {
-    cutter.set_reach(reach.of_cell(cell).radians)
-    borders = stretch.of_cell(@locator.hull, @tiling, cell)
-    var across = cutter.covered(borders).filter_map(each => {
-      // A border is as far from one cell's position as from the other's, so it can be cut at the
-      // neighbor's reach from this side.
-      theirs = reach.of_cell(each.neighbor).radians
-      is_shared = theirs == cutter.reach or Cutter(theirs).covers_any_of(borders[each.border])
-      if is_shared { each.neighbor } else { none }
-    })
-
-    across.dedup()  // One border can have two covered stretches.
-    across
-  }))
+  neighbors.within(@locator.hull, @tiling, reach)
 }
 
 // Returns the legs of `journey`, split wherever it goes out of reach or comes back. Only touching a

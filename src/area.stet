@@ -3,9 +3,12 @@
 import math { tau }
 import vectors { Vec3 }
 import ./cap { Cap }
-import ./cover { Cover, Sector }
+import ./cover { Sector }
 import ./direction { Direction }
 import ./hull { Hull }
+import ./reach { CellReach }
+import ./stretch { Cutter, CutterCache }
+import ./tiling { Tiling }
 
 pub fn of_cell(hull: Hull, cell: Size, corners: [Direction]) -> F64 {
   if hull.points.size <= 2 { return 2.0 * tau / F64(hull.points.size) }
@@ -36,12 +39,26 @@ fn by_angles(hull: Hull, cell: Size) -> F64 {
   }))
 }
 
+// The area that's covered in each cell, and the area that isn't covered in any.
+pub data Areas { covered: List<F64>, uncovered: F64 }
+
+// `wholes` has the area of each whole cell.
+pub fn within(hull: Hull, tiling: Tiling, wholes: [F64], reach: any CellReach) -> Areas {
+  var cutters = CutterCache()
+  found = List.filled_by(wholes.size, cell => {
+    covered(hull, tiling, cell, wholes[cell], cutters.for_reach(reach.of_cell(cell).radians))
+  })
+
+  uncovered = List.filled_by(wholes.size, cell => wholes[cell] - found[cell])
+  Areas { covered: found, uncovered: math.exact_sum(uncovered) }
+}
+
 // `whole` is the area of the whole cell.
-pub fn covered(cover: Cover, cap: Cap, whole: F64) -> F64 {
-  found = match cover {
+pub fn covered(hull: Hull, tiling: Tiling, cell: Size, whole: F64, cutter: Cutter) -> F64 {
+  found = match cover.of_cell(hull, tiling, cell, cutter) {
     :cell => return whole
-    :cap => tau * cap.drop
-    :sectors(sectors) => math.exact_sum(sectors.map(sector => of_sector(sector, cap)))
+    :cap => tau * cutter.cap.drop
+    :sectors(sectors) => math.exact_sum(sectors.map(sector => of_sector(sector, cutter.cap)))
   }
 
   // If next to nothing is covered, or next to everything, rounding can put it just past that.

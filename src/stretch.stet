@@ -127,13 +127,6 @@ pub fn Cutter.new(reach: F64) -> Cutter {
   Cutter { reach, cap: Cap(reach), loose: Cap(reach + slack) }
 }
 
-// A new cutter takes some trigonometry, which this saves while the reach stays the same.
-pub fn Cutter.set_reach(edit self, reach: F64) {
-  claim identical(self, Cutter(reach))
-
-  if reach.bits() != @reach.bits() { self = Cutter(reach) }
-}
-
 // Returns the covered stretches of a cell's borders, counterclockwise.
 pub fn Cutter.covered(self, borders: [Stretch]) -> List<Stretch> {
   var found = List<Stretch>()
@@ -159,14 +152,29 @@ pub fn Cutter.covered(self, borders: [Stretch]) -> List<Stretch> {
   found
 }
 
-pub fn Cutter.covers_any_of(self, border: Stretch) -> Bool { not @covered([border]).is_empty() }
-
 // A piece of negligible length only touches the cap, and is left out.
 fn Stretch.add_piece(self, start: F64, end: F64, edit found: List<Stretch>) {
   if 2.0 * (end - start) <= negligible_length * max(1.0 + start * end, 0.0) { return }
 
   (is_start_cut, is_end_cut) = (start != @start, end != @end)
   found.push(Stretch { ..self, start, end, laps: 0.0, is_start_cut, is_end_cut })
+}
+
+// Keeps the last cutter that it made. A new one takes some trigonometry, which this saves while one
+// cell after another has the same reach.
+pub type CutterCache { last: Cutter? = none }
+
+pub fn CutterCache.new() -> CutterCache { CutterCache {} }
+
+pub fn CutterCache.for_reach(edit self, reach: F64) -> Cutter {
+  claim identical(result, Cutter(reach))
+
+  // 0 and -0 are equal, but their cutters differ in sign. Comparing bits keeps one cell's answer
+  // from depending on the reach of the cell before it.
+  if @last is some(last) and last.reach.bits() == reach.bits() { return last }
+  cutter = Cutter(reach)
+  @last = cutter
+  cutter
 }
 
 test "a border laps only if it passes the farthest point, even if rounding reverses it" {
