@@ -33,6 +33,20 @@ END
 
 stet test src/helper.stet
 
+# Each of README.md's examples prints what's shown after it.
+block() {
+  awk -v fence="\`\`\`$1" -v wanted="$2" '
+    $0 == "```" { inside = 0 }
+    inside { print }
+    $0 == fence && ++seen == wanted { inside = 1 }' "$package/README.md"
+}
+
+for example in $(seq "$(grep -c '^```stet' "$package/README.md")"); do
+  block stet "$example" > src/main.stet
+  stet run src/main.stet > printed
+  block text "$example" | diff - printed
+done
+
 # It can import every type and trait that a public call names, apart from the prelude's.
 names=$(awk '/^pub fn/,/\{/' "$package/globe.stet" | grep -owE '[A-Z][A-Za-z0-9]*' |
   grep -vxE 'Copy|F64|Label|List|Owned|Size' | sort -u | paste -sd , - | sed 's/,/, /g')
