@@ -44,9 +44,6 @@ pub type ReachesError = reach.ReachesError
 // A parameter that's `any CellReach` takes either a Reach or a Reaches.
 pub trait CellReach = reach.CellReach
 
-// The area that's covered in each cell, and the area that isn't covered in any.
-pub type Areas = area.Areas
-
 // An arc of a covered part's outline, which is a `:border(Border)` or a `:rim(Rim)`.
 pub type Arc = outline.Arc
 pub type Rim = outline.Rim
@@ -304,6 +301,9 @@ pub fn Regions.server(self, place: Direction, reach: any CellReach) -> Size? {
   if reach.of_cell(cell).covers(@cells[cell].position, place) { cell } else { none }
 }
 
+// The area that's covered in each cell, and the area that isn't covered in any.
+pub data Areas { covered: List<F64>, uncovered: F64 }
+
 // A wholly covered cell has just its own `area`, and if they all are, `uncovered` is 0.
 pub fn Regions.areas_within(self, reach: any CellReach) -> Areas {
   require reach.fits(@cells.size)
@@ -316,7 +316,8 @@ pub fn Regions.areas_within(self, reach: any CellReach) -> Areas {
     identical(found, area.covered(@locator.hull, @tiling, cell, @cells[cell].area, cutter))
   }
 
-  area.within(@locator.hull, @tiling, @cells.map(cell => cell.area), reach)
+  (covered, uncovered) = area.within(@locator.hull, @tiling, @cells.map(cell => cell.area), reach)
+  Areas { covered, uncovered }
 }
 
 // Returns the edge of a cell's covered part, as a closed chain of arcs with that part on its left.

@@ -39,18 +39,16 @@ fn by_angles(hull: Hull, cell: Size) -> F64 {
   }))
 }
 
-// The area that's covered in each cell, and the area that isn't covered in any.
-pub data Areas { covered: List<F64>, uncovered: F64 }
-
-// `wholes` has the area of each whole cell.
-pub fn within(hull: Hull, tiling: Tiling, wholes: [F64], reach: any CellReach) -> Areas {
+// Returns the area that's covered in each cell, and the total that isn't. `wholes` has the area of
+// each whole cell.
+pub fn within(hull: Hull, tiling: Tiling, wholes: [F64], reach: any CellReach) -> (List<F64>, F64) {
   var cutters = CutterCache()
   found = List.filled_by(wholes.size, cell => {
     covered(hull, tiling, cell, wholes[cell], cutters.for_reach(reach.of_cell(cell).radians))
   })
 
   uncovered = List.filled_by(wholes.size, cell => wholes[cell] - found[cell])
-  Areas { covered: found, uncovered: math.exact_sum(uncovered) }
+  (found, math.exact_sum(uncovered))
 }
 
 // `whole` is the area of the whole cell.

@@ -53,6 +53,19 @@ names=$(awk '/^pub fn/,/\{/' "$package/globe.stet" | grep -owE '[A-Z][A-Za-z0-9]
 echo "import local/globe { $names }" > src/names.stet
 stet check src/names.stet
 
+# It can give a trait of its own to these types, as it couldn't if they became aliases.
+cat > src/traits.stet <<'END'
+import local/globe { Areas, NoSites, WorstServed }
+
+pub trait Mine {}
+
+Areas is Mine
+NoSites is Mine
+WorstServed is Mine
+END
+
+stet check src/traits.stet
+
 # It can't add a kind of reach of its own, which the package's proofs wouldn't cover.
 cat > src/misuse.stet <<'END'
 import local/globe { CellReach, Reach }
