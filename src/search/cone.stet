@@ -73,6 +73,8 @@ proof fn points_away_between(a: Vector, b: Vector, c: Vector, vector: Vector, pl
 
   // The vector is a mix of the three edges, and none of its weights is negative.
   spec toward = place.value().vector()
+
+  // Cramer's rule gives those weights, as ratios of volumes.
   cramers_rule(a.value(), b.value(), c.value(), vector.value(), toward)
   mix_is_negative(
     whole,
